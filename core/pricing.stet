@@ -1,0 +1,128 @@
+// The most that each node can cost under a cost model, apart from its children.
+
+import ../costs { CostModel, Escaping, Expansion, Frame, Naming, Width }
+import ../shapes { Alphabet, Integer, TextRule }
+import ./bounds { Bound, Whole }
+import ./outlines { Kind, Label }
+
+// The bytes that a value adds to those of its parts. `count` limits its characters, bytes or parts,
+// and `contents` limits the total size of its parts.
+pub fn own_size(model: CostModel, kind: Kind, count: Bound, contents: Bound) -> Bound {
+  match kind {
+    :null => :at_most(model.null)
+    :boolean => :at_most(model.boolean)
+    :float => :at_most(model.float)
+    :integer(low, high) => :at_most(widest_integer(model, low, high))
+    :text(rule) => framed(model.text, count, count.times(:at_most(text_rate(model.escaping, rule))))
+    :bytes => framed(model.bytes, count, expanded(model.bytes_expansion, count))
+    :optional => :at_most(model.optional_tag)
+    :list => framing(model.list, count, contents)
+    :map => framing(model.map, count, contents)
+    :entry(has_text_key) => {
+      quotes = if has_text_key { 0 } else { model.integer_key_quotes }
+      Bound.at_most(model.key_separator).plus(:at_most(quotes))
+    }
+    :record => framing(model.record, count, contents)
+    :field(label) => label_size(model, model.field_name, label).plus(:at_most(model.key_separator))
+    :bare_case(label) => label_size(model, model.case_name, label)
+    :payload_case(label) => {
+      key = label_size(model, model.case_name, label).plus(:at_most(model.key_separator))
+      key.plus(framing(model.variant, :at_most(1), key.plus(contents)))
+    }
+    :variant | :reference | :definition(_) => :at_most(0)
+  }
+}
+
+fn width_at(width: Width, number: u64) -> Whole {
+  var widest: Whole = 0
+  for step in width.steps {
+    if step.from <= number { widest = max(widest, step.bytes) }
+  }
+
+  widest
+}
+
+fn widest_prefix(width: Width, length: Bound) -> Whole {
+  width_at(width, if length is :at_most(n) { u64(n) } else { u64.max_value() })
+}
+
+fn widest_integer(model: CostModel, low: Integer, high: Integer) -> Whole {
+  below_zero = if low < 0 { width_at(model.negative_integer, u64(-low)) } else { 0 }
+  from_zero = if high >= 0 { width_at(model.non_negative_integer, u64(high)) } else { 0 }
+  max(below_zero, from_zero)
+}
+
+// What a frame adds to its contents.
+fn framing(frame: Frame, count: Bound, contents: Bound) -> Bound {
+  gaps: Bound = if count is :at_most(n) { :at_most(max(n - 1, 0)) } else { count }
+  separators = gaps.times(:at_most(frame.separator))
+  prefix: Whole = match frame.prefix {
+    :no_prefix => 0
+    :item_count(width) => widest_prefix(width, count)
+    :byte_count(width) => widest_prefix(width, contents.plus(separators))
+  }
+
+  separators.plus(:at_most(frame.delimiters)).plus(:at_most(prefix))
+}
+
+fn framed(frame: Frame, count: Bound, contents: Bound) -> Bound {
+  contents.plus(framing(frame, count, contents))
+}
+
+fn expanded(expansion: Expansion, length: Bound) -> Bound {
+  groups: Bound = if length is :at_most(n) { :at_most(n.ceil_div(expansion.raw)) } else { length }
+  groups.times(:at_most(expansion.encoded))
+}
+
+fn character_cost(escaping: Escaping, character: Char) -> Whole {
+  escaping.escapes.get(character) else escaping.by_utf8_size[character.utf8_size() - 1]
+}
+
+fn label_size(model: CostModel, naming: Naming, label: Label) -> Bound {
+  if naming is :position(width) { return :at_most(width_at(width, u64(label.position))) }
+
+  characters = label.name.char_list()
+  var escaped: Bound = :at_most(0)
+  for character in characters {
+    escaped = escaped.plus(:at_most(character_cost(model.escaping, character)))
+  }
+
+  framed(model.text, :at_most(characters.size), escaped)
+}
+
+// The most encoded bytes that one unit of a text's length can take, rounded up.
+fn text_rate(escaping: Escaping, rule: TextRule) -> Whole {
+  var rate: Whole = 0
+  if rule.alphabet is :only(characters) {
+    for character in characters.char_list() {
+      rate = max(rate, per_unit(rule, character_cost(escaping, character), character.utf8_size()))
+    }
+
+    return rate
+  }
+
+  for utf8_size in 1..=longest_character(rule.alphabet) {
+    rate = max(rate, per_unit(rule, escaping.by_utf8_size[utf8_size - 1], utf8_size))
+  }
+
+  for character, cost in escaping.escapes {
+    if rule.alphabet.allows(character) {
+      rate = max(rate, per_unit(rule, cost, character.utf8_size()))
+    }
+  }
+
+  rate
+}
+
+type Utf8Size = Int where 1 <= it <= 4
+
+fn longest_character(alphabet: Alphabet) -> Utf8Size {
+  if alphabet is :ascii | :printable_ascii { 1 } else { 4 }
+}
+
+fn per_unit(rule: TextRule, cost: Whole, utf8_size: Utf8Size) -> Whole {
+  match rule.unit {
+    :characters => cost
+    :utf8_bytes => cost.ceil_div(utf8_size)
+  }
+}

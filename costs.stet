@@ -1,0 +1,89 @@
+// Cost models, which say how many bytes a format spends on each part of a record.
+
+pub module
+
+import ./core/bounds
+
+pub type Whole = bounds.Whole
+
+// No field has a default, since one that was forgotten would make the bound too small.
+pub data CostModel {
+  null: Whole,
+  boolean: Whole,
+  float: Whole,
+  non_negative_integer: Width,
+  // Measured on the integer's magnitude.
+  negative_integer: Width,
+  text: Frame,
+  escaping: Escaping,
+  bytes: Frame,
+  bytes_expansion: Expansion,
+  // Paid by an optional, whether it holds a value or null.
+  optional_tag: Whole,
+  list: Frame,
+  map: Frame,
+  record: Frame,
+  // Goes around a case that has a payload. A case without one is just its name.
+  variant: Frame,
+  field_name: Naming,
+  case_name: Naming,
+  // Goes between a value and its map key, field name or case name.
+  key_separator: Whole,
+  // What a map key pays for being an integer, as where JSON puts it in quotes.
+  integer_key_quotes: Whole,
+}
+
+// The bytes that it takes to write a number: the most of any step that it has reached, or else 0.
+pub data Width { steps: List<Step> }
+pub data Step { from: u64, bytes: Whole }
+
+// Builds a width from pairs of the first number that needs some bytes, and those bytes.
+pub fn stepped(steps: [(u64, Whole)]) -> Width {
+  Width { steps: steps.map(((from, bytes)) => Step { from, bytes }) }
+}
+
+pub fn fixed(bytes: Whole) -> Width { stepped([(0, bytes)]) }
+
+// Seven bits in each byte, as in LEB128.
+pub fn varint() -> Width {
+  Width { steps: List.filled_by(10, i => Step { from: first_with_digits(i, 128), bytes: i + 1 }) }
+}
+
+// Decimal digits, and a fixed number of other bytes, such as a minus sign.
+pub fn decimal(extra: u32 = 0) -> Width {
+  Width {
+    steps: List.filled_by(20, i => Step { from: first_with_digits(i, 10), bytes: i + 1 + extra }),
+  }
+}
+
+// The smallest number that has more than `digits` digits, where 0 has one.
+fn first_with_digits(digits: Size, radix: u64) -> u64 {
+  if digits == 0 { 0 } else { radix.pow(digits) }
+}
+
+// What a format puts around and between some items: a text's characters, raw bytes, a list's
+// items, a map's entries or a record's fields.
+pub data Frame {
+  // Paid once, as for a pair of brackets or quotes.
+  delimiters: Whole = 0,
+  // Paid between each item and the next.
+  separator: Whole = 0,
+  prefix: Prefix = :no_prefix,
+}
+
+// A length prefix holds either the number of items, or the encoded size of what follows it.
+pub type Prefix = no_prefix | item_count(Width) | byte_count(Width)
+
+// The encoded size of each character.
+pub data Escaping {
+  // For a character with no escape of its own, by whether it has 1, 2, 3 or 4 bytes in UTF-8.
+  by_utf8_size: [Whole; 4] = [1, 2, 3, 4],
+  escapes: Map<Char, Whole> = Map(),
+}
+
+// Each group of raw bytes, even a partial one, is written as `encoded` bytes. Base64 is 3 and 4.
+pub data Expansion { raw: GroupSize = 1, encoded: Whole = 1 }
+pub type GroupSize = Int where it >= 1
+
+// How a field or a case is identified. Positions start at 0, and `:position(fixed(0))` is free.
+pub type Naming = as_text | position(Width)
