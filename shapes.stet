@@ -9,6 +9,10 @@ pub type Whole = bounds.Whole
 // A named type. The first one in a schema is the record that's measured.
 pub data Definition { name: Text, shape: Shape }
 
+// Bounds a recursion. On the way from the root to any value, at most `max_levels` values may be of
+// these types, counting the outermost. So 1 means that they can't nest.
+pub data Nesting { types: List<Text>, max_levels: Whole }
+
 pub type Shape =
   | null
   | boolean
@@ -49,6 +53,10 @@ pub fn Alphabet.allows(self, character: Char) -> Bool {
 }
 
 pub fn define(name: Str, take shape: Shape) -> Definition { Definition { name, shape } }
+
+pub fn nesting(take types: List<Text>, max_levels: Whole) -> Nesting {
+  Nesting { types, max_levels }
+}
 
 // Refers to a definition, which may be the one that it's written in.
 pub fn named(name: Str) -> Shape { :named(name) }

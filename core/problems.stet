@@ -6,6 +6,8 @@ pub type SchemaError =
   | empty_range(path: Text)
   | empty_alphabet(path: Text)
   | unsupported_key(path: Text)
+  | unknown_nested_type(name: Text)
+  | too_many_states(max_states: Int)
 
 SchemaError is Shown {
   fn text(self) -> Text {
@@ -16,6 +18,10 @@ SchemaError is Shown {
       :empty_range(path) => "{path} has a minimum above its maximum"
       :empty_alphabet(path) => "{path} has an alphabet with no characters"
       :unsupported_key(path) => "{path} has to be a text or an integer"
+      :unknown_nested_type(name) => "a nesting limit names {name}, which isn't defined"
+      :too_many_states(max_states) => {
+        "the schema unrolls to more than max_states ({max_states}): lower or share its nesting limits"
+      }
     }
   }
 }
