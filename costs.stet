@@ -87,3 +87,39 @@ pub type GroupSize = Int where it >= 1
 
 // How a field or a case is identified. Positions start at 0, and `:position(fixed(0))` is free.
 pub type Naming = as_text | position(Width)
+
+// JSON with no whitespace, which escapes only what it has to. Bytes are base64 text, and a case is
+// written as "name" or {"name":payload}.
+pub fn json() -> CostModel {
+  brackets = Frame { delimiters: 2, separator: 1 }
+  quotes = Frame { delimiters: 2 }
+  CostModel {
+    null: 4,
+    boolean: 5,
+    // The longest of the usual shortest forms is JavaScript's -0.0000012345678901234567.
+    float: 25,
+    non_negative_integer: decimal(),
+    negative_integer: decimal(extra: 1),
+    text: quotes,
+    escaping: Escaping { escapes: json_escapes() },
+    bytes: quotes,
+    bytes_expansion: Expansion { raw: 3, encoded: 4 },
+    optional_tag: 0,
+    list: brackets,
+    map: brackets,
+    record: brackets,
+    variant: brackets,
+    field_name: :as_text,
+    case_name: :as_text,
+    key_separator: 1,
+    integer_key_quotes: 2,
+  }
+}
+
+// Encoders differ on whether backspace and form feed get short escapes, so they're counted as long.
+fn json_escapes() -> Map<Char, Whole> {
+  var escapes = Map<Char, Whole>()
+  for code in 0..0x20 { escapes[Char(u8(code))] = 6 }
+  for character in "\"\\\n\r\t".chars { escapes[character] = 2 }
+  escapes
+}

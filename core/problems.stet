@@ -8,6 +8,7 @@ pub type SchemaError =
   | unsupported_key(path: Text)
   | unknown_nested_type(name: Text)
   | too_many_states(max_states: Int)
+  | no_valid_record
 
 SchemaError is Shown {
   fn text(self) -> Text {
@@ -19,6 +20,7 @@ SchemaError is Shown {
       :empty_alphabet(path) => "{path} has an alphabet with no characters"
       :unsupported_key(path) => "{path} has to be a text or an integer"
       :unknown_nested_type(name) => "a nesting limit names {name}, which isn't defined"
+      :no_valid_record => "no finite record fits the schema within its nesting limits"
       :too_many_states(max_states) => {
         "the schema unrolls to more than max_states ({max_states}): lower or share its nesting limits"
       }

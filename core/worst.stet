@@ -1,0 +1,98 @@
+// Works out the worst size and depth of a value in each of a schema's states.
+
+import ../costs { CostModel }
+import ./bounds { Bound, Whole }
+import ./outlines { Kind }
+import ./pricing
+import ./schemas { Schema }
+
+// The largest value needn't be the deepest one.
+pub data Worst { size: Bound, depth: Bound }
+
+const nothing = Worst { size: :at_most(0), depth: :at_most(0) }
+const endless = Worst { size: :unbounded, depth: :unbounded }
+
+// Returns each state's worst case, or none for a state that has no valid value.
+//
+// Every state starts as unbounded, and is worked out again from its children until nothing changes.
+// So one that can reach a cycle stays unbounded, and the others come down to their real sizes.
+pub fn worst_cases(schema: Schema, model: CostModel) -> List<Worst?> {
+  var table = schema.is_possible.map(is_possible => if is_possible { some(endless) } else { none })
+  loop {
+    for state in schema.order { table[state] = worst_case(schema, model, table, state) }
+    if is_settled(schema, model, table) { return table }
+  }
+}
+
+pub fn worst_record(table: [Worst?]) -> Worst {
+  table[0] else panic("Schema.new refuses a schema that has no valid record")
+}
+
+fn is_settled(schema: Schema, model: CostModel, table: [Worst?]) -> Bool {
+  for state, worst in table {
+    if worst != worst_case(schema, model, table, state) { return false }
+  }
+
+  true
+}
+
+fn worst_case(schema: Schema, model: CostModel, table: [Worst?], state: Size) -> Worst? {
+  kind = schema.layout.node_of(state).kind
+  Contents { count, worst } = try contents_of(schema, table, state)
+  Worst {
+    size: worst.size.plus(pricing.own_size(model, kind, count, worst.size)),
+    depth: worst.depth.plus(:at_most(own_depth(kind))),
+  }
+}
+
+table own_depth(kind: Kind) -> Whole {
+  :list or :map or :record or :payload_case(_) => 1
+  else                                         => 0
+}
+
+// What a value can hold: how many characters, bytes or parts, and the worst of those parts
+// together.
+pub data Contents { count: Bound, worst: Worst }
+
+pub fn contents_of(schema: Schema, table: [Worst?], state: Size) -> Contents? {
+  children = try schema.layout.links[state]
+  kind = schema.layout.node_of(state).kind
+  limit: Bound = if schema.limit_of(state) is some(n) { :at_most(n) } else { :unbounded }
+  match kind.makeup() {
+    :each_child => {
+      count = if kind.takes_limit() { limit } else { Bound.at_most(children.size) }
+      Contents { count, worst: try all_of(table, children) }
+    }
+    :one_child => Contents { count: :at_most(1), worst: try any_of(table, children) }
+    :repeated => {
+      if limit is not :at_most(0) and any_of(table, children) is some(item) {
+        Contents { count: limit, worst: Worst { size: limit.times(item.size), depth: item.depth } }
+      } else {
+        Contents { count: :at_most(0), worst: nothing }
+      }
+    }
+  }
+}
+
+// The worst case of one value of each child, or none if one of them has no value.
+fn all_of(table: [Worst?], children: [Size]) -> Worst? {
+  var total = nothing
+  for child in children {
+    part = try table[child]
+    total = Worst { size: total.size.plus(part.size), depth: total.depth.max(part.depth) }
+  }
+
+  total
+}
+
+// The worst case of one value of any child, or none if none of them has a value.
+fn any_of(table: [Worst?], children: [Size]) -> Worst? {
+  var found: Worst? = none
+  for child in children {
+    part = table[child] else continue
+    so_far = found else nothing
+    found = Worst { size: so_far.size.max(part.size), depth: so_far.depth.max(part.depth) }
+  }
+
+  found
+}
