@@ -1,0 +1,145 @@
+// Checks the reported bounds against a slow model, which builds the worst record and encodes it.
+
+import recordsize
+import ../costs { CostModel }
+import ../shapes { Alphabet, Shape, TextRule }
+import ./encoders { Format, Value }
+import ./samples { Sample }
+
+fn model_of(format: Format) -> CostModel {
+  match format {
+    :json => costs.json()
+  }
+}
+
+type Goal = largest(Format) | deepest
+
+// `stand_in` is used wherever a limit is missing.
+data Search { sample: Sample, goal: Goal, stand_in: Size }
+
+fn Search.best(self, candidates: [Value]) -> Value? {
+  candidates.max_by(value => match @goal {
+    :largest(format) => format.encode(value).size
+    :deepest => value.depth()
+  })
+}
+
+fn Search.record(self) -> Value { @value(:named("A"), []) else panic("a sample has a record") }
+
+// `around` has the names of the types that this value is inside.
+fn Search.value(self, shape: Shape, around: [Text]) -> Value? {
+  match shape {
+    :null => Value.null
+    :boolean => @best([:boolean(true), :boolean(false)])
+    :float => Value.float(-0.0000012345678901234567)
+    :integer(low, high) => @best([:integer(low), :integer(high)])
+    :text(rule, limit) => @best(full_texts(rule, limit else @stand_in))
+    :bytes(limit) => Value.bytes(List.filled(limit else @stand_in, u8(0)))
+    :optional(inner) => @best([:optional(:null), :optional(@value(inner, around) else Value.null)])
+    :list(item, limit) => Value.list(@items(item, limit, around))
+    :map(key, item, limit) => {
+      longest_key = try @value(key, around)
+      Value.map(@items(item, limit, around).map(value => (longest_key, value)))
+    }
+    :record(fields) => {
+      var filled = List<(Text, Value)>()
+      for field in fields { filled.push((field.name, try @value(field.shape, around))) }
+      Value.record(filled)
+    }
+    :variant(cases) => {
+      var choices = List<Value>()
+      for position, case in cases {
+        payload: Value? = match case.payload {
+          some(inner) => @value(inner, around) else continue
+          none => none
+        }
+
+        choices.push(:case(position, case.name, payload))
+      }
+
+      @best(choices)
+    }
+    :named(name) => {
+      if @sample.is_too_deep(around, name) or @is_going_in_circles(around, name) { return none }
+      @value(@sample.shape_of(name), around + [name])
+    }
+  }
+}
+
+fn Search.items(self, item: Shape, limit: Int?, around: [Text]) -> List<Value> {
+  count = limit else @stand_in
+  if count > 0 and @value(item, around) is some(value) { List.filled(count, value) } else { [] }
+}
+
+// Whether a type is inside itself again without having used up a level of any limit. A bounded
+// record never is, since it could go on doing so.
+fn Search.is_going_in_circles(self, around: [Text], name: Str) -> Bool {
+  start = around.find_last_where(outer => outer == name) else return false
+  not @sample.nestings.any(limit => around[start..].any(outer => limit.types.has(outer)))
+}
+
+// Texts that fill a length, each with one awkward character.
+fn full_texts(rule: TextRule, length: Size) -> List<Value> {
+  characters: Str = match rule.alphabet {
+    :unicode => "a\"\n\u{1}é€😀"
+    :printable => "a\"é€😀"
+    :ascii => "a\"\n\u{1}"
+    :printable_ascii => "a\""
+    :only(listed) => listed
+  }
+
+  characters.chars.map(character => {
+    count = if rule.unit is :characters { length } else { length / character.utf8_size() }
+    Value.text("{character}".repeat(count))
+  })
+}
+
+// The model is too slow to build records that are larger than this.
+const buildable = 20_000
+
+test "a bound is exactly the size and depth of the worst record" (seed: u64) {
+  set_time_limit(120s)
+  for sample in samples.draw(seed, 10) {
+    for format in Format.all {
+      report = recordsize.analyze(sample.schema(), model_of(format))
+      if not report.fits(buildable) { continue }
+
+      // If a missing limit had mattered, these two would differ.
+      for stand_in in [1, 2] {
+        largest = Search { sample, goal: :largest(format), stand_in }.record()
+        expect report.size == :at_most(format.encode(largest).size)
+        expect report.depth
+          == :at_most(Search { sample, goal: :deepest, stand_in }.record().depth())
+      }
+    }
+  }
+}
+
+fn bound_on(shape: Shape, format: Format) -> Int {
+  report = recordsize.analyze(recordsize.Schema.new([shapes.define("T", shape)]), model_of(format))
+  :at_most(size) = report.size else panic("a scalar is bounded")
+  size
+}
+
+fn expect_covered(character: Char, format: Format) {
+  for unit in shapes.Unit.all {
+    length = if unit is :characters { 1 } else { character.utf8_size() }
+    bound = bound_on(shapes.text(length, unit, :only("{character}")), format)
+    expect format.encode(:text("{character}")).size <= bound
+  }
+}
+
+test "no ASCII character is larger than its bound" {
+  format = each(Format.all)
+  for code in 0..128 { expect_covered(Char(u8(code)), format) }
+}
+
+test "no scalar is larger than its bound" (character: Char, whole: Int, fraction: F64) {
+  for format in Format.all {
+    expect_covered(character, format)
+    expect format.encode(:integer(whole)).size == bound_on(shapes.integer(whole, whole), format)
+    if fraction.is_finite() {
+      expect format.encode(:float(fraction)).size <= bound_on(:float, format)
+    }
+  }
+}

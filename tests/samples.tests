@@ -1,0 +1,125 @@
+// Small random schemas. With only three types, they often refer to each other.
+
+import random
+import recordsize { Schema }
+import ../shapes { Alphabet, Definition, Nesting, Shape, Unit, case, define, field, nesting }
+
+pub data Sample { definitions: List<Definition>, nestings: List<Nesting> }
+
+const type_names: List<Text> = ["A", "B", "C"]
+const member_names: List<Text> = ["id", "né\n", "a_name_that_needs_a_longer_prefix"]
+
+// These lie on both sides of where some format's prefix or integer gets wider.
+const lengths: List<Size> = [0, 1, 2, 7, 8, 23, 24, 31, 32, 64, 127, 128, 255, 256]
+
+const integers: List<Int> = [
+  Int.min_value(),
+  -32_769,
+  -257,
+  -256,
+  -129,
+  -128,
+  -33,
+  -32,
+  -25,
+  -24,
+  -1,
+  0,
+  9,
+  10,
+  23,
+  24,
+  127,
+  128,
+  255,
+  256,
+  65_536,
+  1 << 32,
+]
+
+const alphabets: List<Alphabet> = [
+  :unicode,
+  :printable,
+  :ascii,
+  :printable_ascii,
+  :only("a€"),
+  :only("a\""),
+]
+
+// Returns a batch of schemas that each have a valid record.
+pub fn draw(seed: u64, count: Size) -> List<Sample> {
+  var rng = random.new(seed), drawn = List<Sample>()
+  while drawn.size < count {
+    sample = Sample {
+      definitions: type_names.map(name => define(name, draw_container(edit rng, 2))),
+      nestings: List.filled_by(rng.below(3), _ => draw_nesting(edit rng)),
+    }
+
+    _ = sample.schema() catch :no_valid_record { continue }
+    drawn.push(sample)
+  }
+
+  drawn
+}
+
+pub fn Sample.schema(self) -> Schema { Schema.new(@definitions, @nestings) }
+
+pub fn Sample.shape_of(self, name: Str) -> Shape {
+  @definitions.first_where(definition => definition.name == name)?.shape else panic("it's defined")
+}
+
+// Given the types of the values around this one, whether one more would break a nesting limit.
+pub fn Sample.is_too_deep(self, around: [Text], name: Str) -> Bool {
+  @nestings.any(
+    limit => limit.types.has(name)
+      and around.count(outer => limit.types.has(outer)) >= limit.max_levels
+  )
+}
+
+fn pick<T: Copy>(edit rng: random.Rng, choices: [T]) -> T { choices[rng.below(choices.size)] }
+
+fn draw_nesting(edit rng: random.Rng) -> Nesting {
+  nesting(type_names.filter(_ => rng.below(3) > 0), rng.below(4))
+}
+
+fn draw_limit(edit rng: random.Rng, choices: [Size]) -> Size? {
+  if rng.below(10) == 0 { none } else { pick(edit rng, choices) }
+}
+
+fn draw_integer(edit rng: random.Rng) -> Shape {
+  (a, b) = (pick(edit rng, integers), pick(edit rng, integers))
+  shapes.integer(min(a, b), max(a, b))
+}
+
+fn draw_text(edit rng: random.Rng) -> Shape {
+  shapes.text(draw_limit(edit rng, lengths), pick(edit rng, Unit.all), pick(edit rng, alphabets))
+}
+
+fn draw_shape(edit rng: random.Rng, depth: Int) -> Shape {
+  if depth > 0 and rng.below(2) == 0 { return draw_container(edit rng, depth) }
+
+  match rng.below(9) {
+    0 => pick(edit rng, [Shape.null, Shape.boolean, Shape.float])
+    1 | 2 => draw_integer(edit rng)
+    3 | 4 => draw_text(edit rng)
+    5 => shapes.bytes(draw_limit(edit rng, lengths))
+    else => shapes.named(pick(edit rng, type_names))
+  }
+}
+
+fn draw_container(edit rng: random.Rng, depth: Int) -> Shape {
+  count = draw_limit(edit rng, [0, 1, 2, 2, 3, 16, 24])
+  names = member_names.filter(_ => rng.below(4) > 0)
+  match rng.below(6) {
+    0 => shapes.optional(draw_shape(edit rng, depth - 1))
+    1 => shapes.list(draw_shape(edit rng, depth - 1), count)
+    2 => {
+      key = if rng.below(2) == 0 { draw_text(edit rng) } else { draw_integer(edit rng) }
+      shapes.map(key, draw_shape(edit rng, depth - 1), count)
+    }
+    3 => shapes.variant(names.map(name => {
+      if rng.below(3) == 0 { case(name) } else { case(name, draw_shape(edit rng, depth - 1)) }
+    }))
+    else => shapes.record(names.map(name => field(name, draw_shape(edit rng, depth - 1))))
+  }
+}
