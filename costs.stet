@@ -123,3 +123,55 @@ fn json_escapes() -> Map<Char, Whole> {
   for character in "\"\\\n\r\t".chars { escapes[character] = 2 }
   escapes
 }
+
+// Like `json`, but everything outside printable ASCII is escaped, as by Python's `ensure_ascii`.
+pub fn ascii_json() -> CostModel {
+  var escapes = json_escapes()
+  escapes['\u{7f}'] = 6
+  CostModel { ..json(), escaping: Escaping { by_utf8_size: [1, 6, 6, 12], escapes } }
+}
+
+// CBOR with the shortest heads, definite lengths and 64-bit floats. Records and cases with a
+// payload are maps from names, as in `json`.
+pub fn cbor() -> CostModel {
+  head = stepped([(0, 1), (24, 2), (1 << 8, 3), (1 << 16, 5), (1 << 32, 9)])
+  by_items = Frame { prefix: :item_count(head) }
+  by_bytes = Frame { prefix: :byte_count(head) }
+  CostModel {
+    null: 1,
+    boolean: 1,
+    float: 9,
+    non_negative_integer: head,
+    // The head holds the magnitude less one.
+    negative_integer: stepped([(1, 1), (25, 2), (257, 3), (65_537, 5), (4_294_967_297, 9)]),
+    text: by_bytes,
+    escaping: Escaping {},
+    bytes: by_bytes,
+    bytes_expansion: Expansion {},
+    optional_tag: 0,
+    list: by_items,
+    map: by_items,
+    record: by_items,
+    variant: by_items,
+    field_name: :as_text,
+    case_name: :as_text,
+    key_separator: 0,
+    integer_key_quotes: 0,
+  }
+}
+
+// MessagePack with the shortest forms, and otherwise as in `cbor`.
+pub fn message_pack() -> CostModel {
+  by_items = Frame { prefix: :item_count(stepped([(0, 1), (16, 3), (1 << 16, 5)])) }
+  CostModel {
+    ..cbor(),
+    non_negative_integer: stepped([(0, 1), (1 << 7, 2), (1 << 8, 3), (1 << 16, 5), (1 << 32, 9)]),
+    negative_integer: stepped([(1, 1), (33, 2), (129, 3), (32_769, 5), (2_147_483_649, 9)]),
+    text: Frame { prefix: :byte_count(stepped([(0, 1), (32, 2), (1 << 8, 3), (1 << 16, 5)])) },
+    bytes: Frame { prefix: :byte_count(stepped([(0, 2), (1 << 8, 3), (1 << 16, 5)])) },
+    list: by_items,
+    map: by_items,
+    record: by_items,
+    variant: by_items,
+  }
+}

@@ -1,7 +1,7 @@
 // Checks the reported bounds against a slow model, which builds the worst record and encodes it.
 
 import recordsize
-import ../costs { CostModel }
+import ../costs { CostModel, Frame }
 import ../shapes { Alphabet, Shape, TextRule }
 import ./encoders { Format, Value }
 import ./samples { Sample }
@@ -9,6 +9,31 @@ import ./samples { Sample }
 fn model_of(format: Format) -> CostModel {
   match format {
     :json => costs.json()
+    :ascii_json => costs.ascii_json()
+    :cbor => costs.cbor()
+    :message_pack => costs.message_pack()
+    :packed => packed_model()
+  }
+}
+
+fn packed_model() -> CostModel {
+  with_size = Frame { prefix: :byte_count(costs.varint()) }
+  CostModel {
+    ..costs.cbor(),
+    null: 0,
+    float: 8,
+    non_negative_integer: costs.fixed(8),
+    negative_integer: costs.fixed(8),
+    text: with_size,
+    bytes: with_size,
+    bytes_expansion: costs.Expansion { encoded: 2 },
+    optional_tag: 1,
+    list: Frame { ..with_size, separator: 1 },
+    map: with_size,
+    record: with_size,
+    variant: with_size,
+    field_name: :position(costs.fixed(0)),
+    case_name: :position(costs.varint()),
   }
 }
 
@@ -94,6 +119,26 @@ fn full_texts(rule: TextRule, length: Size) -> List<Value> {
   })
 }
 
+// Whether some text's limit in bytes can't be filled with its costliest character in ASCII JSON,
+// which is é or €. The bound charges the spare bytes at that rate too, so it's a little high.
+fn has_spare_bytes(shape: Shape) -> Bool {
+  match shape {
+    :text(TextRule { unit: :utf8_bytes, alphabet }, some(length)) => {
+      (alphabet is :printable and length % 2 != 0) or (alphabet is :only("a€") and length % 3 != 0)
+    }
+    :optional(inner) | :list(inner, _) => has_spare_bytes(inner)
+    :map(key, item, _) => has_spare_bytes(key) or has_spare_bytes(item)
+    :record(fields) => fields.any(field => has_spare_bytes(field.shape))
+    :variant(cases) => cases.any(case => case.payload is some(inner) and has_spare_bytes(inner))
+    else => false
+  }
+}
+
+test "spare bytes of a text are charged at its costliest character's rate" {
+  // The true worst case is "\u00e9\"", which has 10 bytes.
+  expect bound_on(shapes.text(3, :utf8_bytes, :printable), :ascii_json) == 11
+}
+
 // The model is too slow to build records that are larger than this.
 const buildable = 20_000
 
@@ -107,7 +152,13 @@ test "a bound is exactly the size and depth of the worst record" (seed: u64) {
       // If a missing limit had mattered, these two would differ.
       for stand_in in [1, 2] {
         largest = Search { sample, goal: :largest(format), stand_in }.record()
-        expect report.size == :at_most(format.encode(largest).size)
+        size = format.encode(largest).size
+        if format is :ascii_json and sample.definitions.any(named => has_spare_bytes(named.shape)) {
+          expect not report.fits(size - 1)
+        } else {
+          expect report.size == :at_most(size)
+        }
+
         expect report.depth
           == :at_most(Search { sample, goal: :deepest, stand_in }.record().depth())
       }
@@ -140,6 +191,35 @@ test "no scalar is larger than its bound" (character: Char, whole: Int, fraction
     expect format.encode(:integer(whole)).size == bound_on(shapes.integer(whole, whole), format)
     if fraction.is_finite() {
       expect format.encode(:float(fraction)).size <= bound_on(:float, format)
+    }
+  }
+}
+
+test "integers and lengths are exact on both sides of each power of two" {
+  format = each(Format.all)
+  for power in 0..=64 {
+    for offset in [-1, 0, 1] {
+      for near in [(i128(1) << power) + offset, offset - (i128(1) << power)] {
+        number = shapes.Integer.of(near) else continue
+        expect format.encode(:integer(number)).size == bound_on(:integer(number, number), format)
+      }
+    }
+  }
+
+  for length in [Size(255), 256, 65_535, 65_536] {
+    for shape in [
+      shapes.text(length, alphabet: :only("a")),
+      shapes.bytes(length),
+      shapes.list(:null, length),
+    ] {
+      search = Search {
+        sample: Sample { definitions: [], nestings: [] },
+        goal: :largest(format),
+        stand_in: 0,
+      }
+
+      expect search.value(shape, []).map(value => format.encode(value).size)
+        == bound_on(shape, format)
     }
   }
 }
