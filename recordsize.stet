@@ -4,6 +4,7 @@
 pub module
 
 import ./core/bounds
+import ./core/causes
 import ./core/problems
 import ./core/reports
 import ./core/schemas
@@ -13,5 +14,7 @@ pub type Bound = bounds.Bound
 pub type Schema = schemas.Schema
 pub type SchemaError = problems.SchemaError
 pub type Report = reports.Report
+pub type Cause = causes.Cause
+pub type Reason = causes.Reason
 
 pub fn analyze(schema: Schema, model: CostModel) -> Report { reports.report_on(schema, model) }

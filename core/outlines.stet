@@ -23,7 +23,7 @@ pub type Kind =
   | variant
   | bare_case(Label)
   | payload_case(Label)
-  | reference
+  | reference(Text)
   | definition(Text)
 
 // How a value is made from its node's children.
@@ -102,7 +102,7 @@ fn Builder.add_shape(edit self, path: Str, shape: Shape) -> Size fails SchemaErr
     :variant(cases) => @add(path, :variant, @add_cases(path, cases))
     :named(name) => {
       target = @definitions.get(name) else fail :unknown_type(path, name)
-      @add(path, :reference, [target])
+      @add(path, :reference(name), [target])
     }
   }
 }

@@ -29,7 +29,7 @@ pub fn own_size(model: CostModel, kind: Kind, count: Bound, contents: Bound) -> 
       key = label_size(model, model.case_name, label).plus(:at_most(model.key_separator))
       key.plus(framing(model.variant, :at_most(1), key.plus(contents)))
     }
-    :variant | :reference | :definition(_) => :at_most(0)
+    :variant | :reference(_) | :definition(_) => :at_most(0)
   }
 }
 

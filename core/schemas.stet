@@ -42,6 +42,16 @@ pub fn Schema.new(
 
 internal fn Schema.limit_of(self, state: Size) -> Whole? { @limits[@layout.states[state].node] }
 
+// The children that a valid value of this state can really hold.
+internal fn Schema.live_children(self, state: Size) -> List<Size> {
+  if not @is_possible[state] or @limit_of(state) == 0 { return [] }
+  @layout.children_of(state).filter(child => @is_possible[child])
+}
+
+internal fn Schema.live_graph(self) -> Graph {
+  graph_of(@layout.states.size, state => @live_children(state))
+}
+
 internal fn graph_of(state_count: Size, children_of: fn(Size) -> List<Size>) -> Graph {
   Graph.filled_by(state_count, (edit edges, state) => {
     for child in children_of(state) { edges.add(child) }
