@@ -6,6 +6,7 @@ pub module
 import ./core/bounds
 import ./core/causes
 import ./core/problems
+import ./core/ranking
 import ./core/reports
 import ./core/schemas
 import ./costs { CostModel }
@@ -14,6 +15,7 @@ pub type Bound = bounds.Bound
 pub type Schema = schemas.Schema
 pub type SchemaError = problems.SchemaError
 pub type Report = reports.Report
+pub type Share = ranking.Share
 pub type Cause = causes.Cause
 pub type Reason = causes.Reason
 

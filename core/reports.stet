@@ -3,6 +3,7 @@
 import ../costs { CostModel }
 import ./bounds { Bound }
 import ./causes { Cause, causes_in }
+import ./ranking { Share, rank }
 import ./schemas { Schema }
 import ./worst
 
@@ -11,9 +12,23 @@ pub data Report {
   size: Bound,
   // Each record, list, map and case with a payload is one level.
   depth: Bound,
+  // Where the largest record's bytes go, largest share first. It's empty if the size is unbounded.
+  ranking: List<Share>,
   // Every place that leaves the size unbounded, nearest to the root first.
   causes: List<Cause>,
 } where (size is :unbounded) == (causes.size > 0)
+
+Report is Shown {
+  fn text(self) -> Text {
+    var lines: List<Text> = ["size in bytes: {@size}", "depth: {@depth}"]
+    for share in @ranking {
+      lines.push("  {share.path}: {share.bytes} (x{share.occurrences})")
+    }
+
+    for cause in @causes { lines.push("  {cause}") }
+    lines.join("\n")
+  }
+}
 
 // Whether every valid record is within a budget of bytes.
 pub fn Report.fits(self, budget: Int) -> Bool { @size.is_within(budget) }
@@ -21,5 +36,6 @@ pub fn Report.fits(self, budget: Int) -> Bool { @size.is_within(budget) }
 pub fn report_on(schema: Schema, model: CostModel) -> Report {
   table = worst.worst_cases(schema, model)
   record = worst.worst_record(table)
-  Report { size: record.size, depth: record.depth, causes: causes_in(schema) }
+  ranking = if record.size is :unbounded { List<Share>() } else { rank(schema, model, table) }
+  Report { size: record.size, depth: record.depth, ranking, causes: causes_in(schema) }
 }

@@ -1,0 +1,67 @@
+import recordsize { Bound, Report, Schema }
+import ../costs
+import ../shapes {
+  Definition, Nesting, boolean, bytes, case, define, field, list, named, nesting, null, record,
+  text, variant,
+}
+import ./samples
+
+fn report_on(definitions: [Definition], nestings: [Nesting] = []) -> Report {
+  recordsize.analyze(Schema.new(definitions, nestings), costs.json())
+}
+
+test "a field's share has its name and its value, each time that it occurs" {
+  order = record([field("lines", list(named("Line"), 10)), field("gift", named("Line"))])
+  line = record([field("sku", text(4)), field("paid", boolean())])
+  expect "{report_on([define("Order", order), define("Line", line)])}" == """
+    size in bytes: 546
+    depth: 3
+      Line.sku: 352 (x11)
+      Line.paid: 132 (x11)
+      Line: 33 (x11)
+      Order.lines: 19 (x1)
+      Order.gift: 7 (x1)
+      Order: 3 (x1)
+    """
+}
+
+test "only the largest case has a share, or the first of several that tie" {
+  choice = variant([case("a", null()), case("b", bytes(30)), case("c", bytes(30))])
+  expect report_on([define("T", choice)]).ranking.map(share => share.path) == ["T.b"]
+}
+
+test "the levels of a recursive type are added together" {
+  tree = record([field("id", null()), field("kids", list(named("Tree"), 3))])
+  ranking = report_on([define("Tree", tree)], [nesting(["Tree"], 3)]).ranking
+  id = ranking.first_where(share => share.path == "Tree.id") else panic("it has a share")
+  expect (id.occurrences, id.bytes) == (:at_most(1 + 3 + 9), :at_most(13 * `"id":null`.size))
+}
+
+test "a field that overflows comes first" {
+  fields = record([field("a", text(1 << 60)), field("b", text(1 << 62)), field("c", null())])
+  ranking = report_on([define("T", fields)]).ranking
+  expect ranking.map(share => share.path) == ["T.b", "T.a", "T.c", "T"]
+  expect ranking[0].bytes == :overflow
+}
+
+test "an unbounded report has its causes in place of a ranking" {
+  expect "{report_on([define("T", list(null()))])}" == """
+    size in bytes: unbounded
+    depth: 1
+      T has no maximum count
+    """
+}
+
+test "the shares are in order, and add up to the size" (seed: u64) {
+  for sample in samples.draw(seed, 20) {
+    for model in [costs.json(), costs.message_pack()] {
+      report = recordsize.analyze(sample.schema(), model)
+      if report.size is :unbounded { continue }
+
+      var total = Bound.at_most(0)
+      for share in report.ranking { total = total.plus(share.bytes) }
+      expect total == report.size
+      expect report.ranking.map(share => share.bytes.rank()).reversed().is_sorted()
+    }
+  }
+}
