@@ -13,6 +13,7 @@ import ./costs { CostModel }
 
 pub type Bound = bounds.Bound
 pub type Schema = schemas.Schema
+pub type Limit = schemas.Limit
 pub type SchemaError = problems.SchemaError
 pub type Report = reports.Report
 pub type Share = ranking.Share

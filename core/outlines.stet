@@ -40,6 +40,8 @@ pub fn Kind.takes_limit(self) -> Bool { self is :text(_) | :bytes | :list | :map
 // Several nodes can share a path, as a field and its value do, but only one of them takes a limit.
 pub data Node { path: Text, kind: Kind, children: List<Size> }
 
+pub fn Node.has_limit_at(self, path: Str) -> Bool { @kind.takes_limit() and @path == path }
+
 // The definitions come first, so the root is node 0. Each node's length or count limit is kept
 // apart from it, since a proposal changes nothing else.
 pub data Outline { nodes: List<Node>, limits: List<Whole?> }

@@ -8,14 +8,18 @@ import ./problems { SchemaError }
 import ./unrolling { Layout }
 
 pub type Schema {
-  internal layout: Layout,
+  // Shared by the schemas that differ from this one only in their limits.
+  internal layout: Frozen<Layout>,
   // Each node's length or count limit.
-  internal limits: List<Whole?>,
+  internal node_limits: List<Whole?>,
   // All the states, with children before their parents unless they're on a cycle.
   internal order: List<u32>,
   // Whether each state has any valid value at all.
   internal is_possible: List<Bool>,
-}
+} where node_limits.size == layout.nodes.size
+
+// The maximum length or count at a path, or none if it has no maximum.
+pub data Limit { path: Text, max: Whole? }
 
 // The first definition is the record that's measured. Time and memory grow with the nesting limits,
 // so pass `max_states` if those come from someone that you don't trust.
@@ -37,10 +41,32 @@ pub fn Schema.new(
   is_possible = possible_states(layout, order)
   if not is_possible[0] { fail :no_valid_record }
 
-  Schema { layout, limits, order, is_possible }
+  Schema { layout: Frozen.of(layout), node_limits: limits, order, is_possible }
 }
 
-internal fn Schema.limit_of(self, state: Size) -> Whole? { @limits[@layout.states[state].node] }
+// Lists every text, bytes, list and map, by path.
+pub fn Schema.limits(self) -> List<Limit> {
+  var limits = List<Limit>()
+  for at, node in @layout.nodes {
+    if node.kind.takes_limit() {
+      limits.push(Limit { path: node.path, max: @node_limits[at] })
+    }
+  }
+
+  limits.sorted_by(limit => limit.path[..])
+}
+
+// Returns a schema with one limit set or removed, or none if `limits` doesn't list the path.
+pub fn Schema.with_limit(self, path: Str, max: Whole?) -> Schema? {
+  at = try @layout.nodes.find_where(node => node.has_limit_at(path))
+  var changed = copy self
+  changed.node_limits[at] = max
+  changed
+}
+
+internal fn Schema.limit_of(self, state: Size) -> Whole? {
+  @node_limits[@layout.states[state].node]
+}
 
 // The children that a valid value of this state can really hold.
 internal fn Schema.live_children(self, state: Size) -> List<Size> {
