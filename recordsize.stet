@@ -6,10 +6,11 @@ pub module
 import ./core/bounds
 import ./core/causes
 import ./core/problems
+import ./core/proposals
 import ./core/ranking
 import ./core/reports
 import ./core/schemas
-import ./costs { CostModel }
+import ./costs { CostModel, Whole }
 
 pub type Bound = bounds.Bound
 pub type Schema = schemas.Schema
@@ -19,5 +20,18 @@ pub type Report = reports.Report
 pub type Share = ranking.Share
 pub type Cause = causes.Cause
 pub type Reason = causes.Reason
+pub type Need = proposals.Need
+pub type Proposal = proposals.Proposal
+pub type Change = proposals.Change
+pub type Refusal = proposals.Refusal
 
 pub fn analyze(schema: Schema, model: CostModel) -> Report { reports.report_on(schema, model) }
+
+pub fn need(path: Str, minimum: Whole) -> Need { Need { path, minimum } }
+
+// Tightens length and count limits until every valid record fits a budget of bytes. The largest
+// limits are cut first. One that has no stated need may be cut to 1.
+pub fn propose(schema: Schema, model: CostModel, budget: Whole, needs: [Need] = []) -> Proposal
+    fails Refusal {
+  proposals.propose(schema, model, budget, needs)
+}

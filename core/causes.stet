@@ -49,10 +49,10 @@ pub fn causes_in(schema: Schema) -> List<Cause> {
 
 fn reason_at(schema: Schema, state: Size, is_on_cycle: Bool) -> Reason? {
   node = schema.layout.node_of(state)
-  has_limit = schema.limit_of(state) is not none
+  is_unlimited = schema.limit_of(state) is none and schema.can_fill(state)
   match node.kind {
-    :text(_) | :bytes if not has_limit => :no_max_length
-    :list | :map if not has_limit and not schema.live_children(state).is_empty() => :no_max_count
+    :text(_) | :bytes if is_unlimited => :no_max_length
+    :list | :map if is_unlimited => :no_max_count
     :reference(name) if is_on_cycle => :recursion(name)
     else => none
   }

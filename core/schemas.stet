@@ -74,6 +74,12 @@ internal fn Schema.live_children(self, state: Size) -> List<Size> {
   @layout.children_of(state).filter(child => @is_possible[child])
 }
 
+// Whether a valid value of this state can have something that its length or count limit counts.
+internal fn Schema.can_fill(self, state: Size) -> Bool {
+  kind = @layout.node_of(state).kind
+  if kind.makeup() is :repeated { not @live_children(state).is_empty() } else { kind.takes_limit() }
+}
+
 internal fn Schema.live_graph(self) -> Graph {
   graph_of(@layout.states.size, state => @live_children(state))
 }

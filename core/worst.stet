@@ -28,6 +28,10 @@ pub fn worst_record(table: [Worst?]) -> Worst {
   table[0] else panic("Schema.new refuses a schema that has no valid record")
 }
 
+pub fn size_bound(schema: Schema, model: CostModel) -> Bound {
+  worst_record(worst_cases(schema, model)).size
+}
+
 fn is_settled(schema: Schema, model: CostModel, table: [Worst?]) -> Bool {
   for state, worst in table {
     if worst != worst_case(schema, model, table, state) { return false }
