@@ -1,9 +1,15 @@
 // The most that each node can cost under a cost model, apart from its children.
 
-import ../costs { CostModel, Escaping, Expansion, Frame, Naming, Width }
+part proofs/pricing
+
+import ../costs { CostModel, Escaping, Expansion, Frame, Naming, Step, Width }
 import ../shapes { Alphabet, Integer, TextRule }
 import ./bounds { Bound, Whole }
 import ./outlines { Kind, Label }
+import ./values {
+  Value, character_bytes, frame_bytes, integer_bytes, is_in, is_of_kind, label_bytes, length_of,
+  own_bytes, text_bytes, units_in, width_of,
+}
 
 // The bytes that a value adds to those of its parts. `count` limits its characters, bytes or parts,
 // and `contents` limits the total size of its parts.
@@ -34,8 +40,12 @@ pub fn own_size(model: CostModel, kind: Kind, count: Bound, contents: Bound) -> 
 }
 
 fn width_at(width: Width, number: u64) -> Whole {
+  claim result == width_of(width.steps, number)
+
   var widest: Whole = 0
-  for step in width.steps {
+  for at, step in width.steps {
+    invariant widest == width_of(width.steps[..at], number)
+
     if step.from <= number { widest = max(widest, step.bytes) }
   }
 
@@ -75,23 +85,42 @@ fn expanded(expansion: Expansion, length: Bound) -> Bound {
 }
 
 fn character_cost(escaping: Escaping, character: Char) -> Whole {
+  claim result == character_bytes(escaping, character)
+
   escaping.escapes.get(character) else escaping.by_utf8_size[character.utf8_size() - 1]
 }
 
 fn label_size(model: CostModel, naming: Naming, label: Label) -> Bound {
+  claim result.covers(label_bytes(model, naming, label))
+
   if naming is :position(width) { return :at_most(width_at(width, u64(label.position))) }
 
   characters = label.name.char_list()
   var escaped: Bound = :at_most(0)
-  for character in characters {
+  for at, character in characters {
+    invariant escaped.covers(characters[..at].sum(done => character_bytes(model.escaping, done)))
+
     escaped = escaped.plus(:at_most(character_cost(model.escaping, character)))
   }
 
+  proof framing_covers(
+    model.text,
+    :at_most(characters.size),
+    escaped,
+    characters.size,
+    characters.sum(character => character_bytes(model.escaping, character)),
+  )
   framed(model.text, :at_most(characters.size), escaped)
 }
 
 // The most encoded bytes that one unit of a text's length can take, rounded up.
 fn text_rate(escaping: Escaping, rule: TextRule) -> Whole {
+  claim every character: Char {
+    if is_in(rule.alphabet, character) {
+      character_bytes(escaping, character) <= result * units_in(rule, character)
+    }
+  }
+
   var rate: Whole = 0
   if rule.alphabet is :only(characters) {
     for character in characters.char_list() {
@@ -121,6 +150,8 @@ fn longest_character(alphabet: Alphabet) -> Utf8Size {
 }
 
 fn per_unit(rule: TextRule, cost: Whole, utf8_size: Utf8Size) -> Whole {
+  claim cost <= result * if rule.unit is :characters { 1 } else { utf8_size }
+
   match rule.unit {
     :characters => cost
     :utf8_bytes => cost.ceil_div(utf8_size)

@@ -1,0 +1,112 @@
+part of pricing
+
+// No value adds more bytes to its parts than `own_size` says.
+pub proof fn own_size_covers(
+  model: CostModel,
+  kind: Kind,
+  count: Bound,
+  contents: Bound,
+  value: Value,
+  parts_size: Int,
+) {
+  require is_of_kind(kind, value), count.covers(length_of(kind, value)), contents.covers(parts_size)
+  claim own_size(model, kind, count, contents).covers(own_bytes(model, kind, value, parts_size))
+
+  if kind is :integer(low, high) { integer_is_covered(model, low, high, value.number) }
+  if kind is :text(rule) { text_is_covered(model, rule, count, value.characters) }
+  if kind is :bytes {
+    encoded = value.byte_count.ceil_div(model.bytes_expansion.raw) * model.bytes_expansion.encoded
+    expansion_covers(model.bytes_expansion, count, value.byte_count)
+    framing_covers(
+      model.bytes,
+      count,
+      expanded(model.bytes_expansion, count),
+      value.byte_count,
+      encoded,
+    )
+  }
+
+  if kind is :list {
+    framing_covers(model.list, count, contents, value.parts.size, parts_size)
+  }
+
+  if kind is :map {
+    framing_covers(model.map, count, contents, value.parts.size, parts_size)
+  }
+
+  if kind is :record {
+    framing_covers(model.record, count, contents, value.parts.size, parts_size)
+  }
+
+  if kind is :payload_case(label) {
+    key = label_size(model, model.case_name, label).plus(:at_most(model.key_separator))
+    key_size = label_bytes(model, model.case_name, label) + model.key_separator
+    framing_covers(model.variant, :at_most(1), key.plus(contents), 1, key_size + parts_size)
+  }
+}
+
+proof fn width_only_grows(steps: [Step], smaller: Int, larger: Int) {
+  require smaller <= larger or larger >= u64.max_value()
+  claim width_of(steps, smaller) <= width_of(steps, larger)
+}
+
+proof fn integer_is_covered(model: CostModel, low: Integer, high: Integer, number: Int) {
+  require low <= number <= high
+  claim integer_bytes(model, number) <= widest_integer(model, low, high)
+
+  width_only_grows(model.negative_integer.steps, -number, -low)
+  width_only_grows(model.non_negative_integer.steps, number, high)
+}
+
+proof fn prefix_is_covered(width: Width, bound: Bound, length: Int) {
+  require bound.covers(length)
+  claim width_of(width.steps, length) <= widest_prefix(width, bound)
+
+  width_only_grows(width.steps, length, if bound is :at_most(n) { n } else { u64.max_value() })
+}
+
+proof fn framing_covers(frame: Frame, count: Bound, contents: Bound, items: Int, size: Int) {
+  require count.covers(items), contents.covers(size)
+  claim framing(frame, count, contents).covers(frame_bytes(frame, items, size))
+
+  gaps: Bound = if count is :at_most(n) { :at_most(max(n - 1, 0)) } else { count }
+  separators = gaps.times(:at_most(frame.separator))
+  written = if items > 1 { (items - 1) * frame.separator } else { 0 }
+  prove separators.covers(written)
+  if frame.prefix is :item_count(width) { prefix_is_covered(width, count, items) }
+  if frame.prefix is :byte_count(width) {
+    prefix_is_covered(width, contents.plus(separators), size + written)
+  }
+}
+
+proof fn expansion_covers(expansion: Expansion, bound: Bound, length: Int) {
+  require length >= 0, bound.covers(length)
+  claim expanded(expansion, bound).covers(length.ceil_div(expansion.raw) * expansion.encoded)
+
+  if bound is :at_most(n) {
+    prove length.ceil_div(expansion.raw) <= n.ceil_div(expansion.raw)
+  }
+}
+
+proof fn text_is_covered(model: CostModel, rule: TextRule, count: Bound, characters: [Char]) {
+  require every character in characters { is_in(rule.alphabet, character) }
+  require count.covers(characters.sum(character => units_in(rule, character)))
+  claim framed(model.text, count, count.times(:at_most(text_rate(model.escaping, rule))))
+    .covers(text_bytes(model, characters))
+
+  rate = text_rate(model.escaping, rule)
+  escaped = characters.sum(character => character_bytes(model.escaping, character))
+  rate_covers(model.escaping, rule, rate, characters)
+  prove characters.size <= characters.sum(character => units_in(rule, character))
+  prove count.times(:at_most(rate)).covers(escaped)
+  framing_covers(model.text, count, count.times(:at_most(rate)), characters.size, escaped)
+}
+
+proof fn rate_covers(escaping: Escaping, rule: TextRule, rate: Int, characters: [Char]) {
+  require every character in characters {
+    character_bytes(escaping, character) <= rate * units_in(rule, character)
+  }
+
+  claim characters.sum(character => character_bytes(escaping, character))
+    <= rate * characters.sum(character => units_in(rule, character))
+}
