@@ -83,7 +83,10 @@ fn Builder.add(
   at
 }
 
+// allow(deep-input): it only goes as deep as the caller's own Shape value.
 fn Builder.add_shape(edit self, path: Str, shape: Shape) -> Size fails SchemaError {
+  claim terminates
+
   match shape {
     :null => @add(path, :null)
     :boolean => @add(path, :boolean)

@@ -7,6 +7,7 @@ import ../shapes { Nesting }
 import ./bounds { Whole }
 import ./outlines { Node }
 import ./problems { SchemaError }
+import ./values { own_level }
 
 pub data State { node: Size, levels: List<Whole> }
 
@@ -18,6 +19,46 @@ pub type Layout {
   pub readonly states: List<State>,
   pub readonly links: List<List<Size>?>,
 }
+  claim @links.size == @states.size and @states.size > 0 and is_root(@states[0])
+  claim every at, link in @links { is_linked(@nodes, @nestings, @states, @states[at], link) }
+
+pub spec fn is_root(state: State) -> Bool {
+  state.node == 0 and every level in state.levels { level == 0 }
+}
+
+// A state is only cut off if it breaks a limit, and a child never counts more levels than are in
+// use.
+pub spec fn is_linked(
+  nodes: [Node],
+  nestings: [Nesting],
+  states: [State],
+  state: State,
+  link: List<Size>?,
+) -> Bool {
+  if state.node >= nodes.size or state.levels.size != nestings.size { return false }
+
+  node = nodes[state.node]
+  children = link else return any at, nesting in nestings {
+    state.levels[at] + own_level(nesting, node.kind) > nesting.max_levels
+  }
+
+  children.size == node.children.size and every at, child in children {
+    child < states.size
+      and states[child].node == node.children[at]
+      and counts_at_most(nestings, node, state.levels, states[child].levels)
+  }
+}
+
+pub spec fn counts_at_most(
+  nestings: [Nesting],
+  node: Node,
+  above: [Whole],
+  inside: [Whole],
+) -> Bool {
+  above.size == nestings.size
+    and inside.size == nestings.size
+    and every at, nesting in nestings { inside[at] <= above[at] + own_level(nesting, node.kind) }
+}
 
 pub fn Layout.new(
   take nodes: List<Node>,
@@ -28,6 +69,12 @@ pub fn Layout.new(
   var found = Numbering {}, links = List<List<Size>?>()
   _ = found.number(State { node: 0, levels: List.filled(nestings.size, Whole(0)) })
   while links.size < found.states.size {
+    invariant links.size <= found.states.size and found.states.size > 0 and is_root(found.states[0])
+    invariant every known in found.states { known.levels.size == nestings.size }
+    invariant every at, link in links {
+      is_linked(nodes, nestings, found.states, found.states[at], link)
+    }
+
     if max_states is some(most) and found.states.size > most { fail :too_many_states(most) }
 
     state = copy found.states[links.size]
@@ -53,6 +100,15 @@ fn is_counted(nesting: Nesting, node: Node) -> Bool {
 
 // The levels in use inside a value of this node, or none if that's too many.
 fn levels_inside(nestings: [Nesting], node: Node, above: [Whole]) -> List<Whole>? {
+  require above.size == nestings.size
+  claim if result is some(inside) {
+    counts_at_most(nestings, node, above, inside)
+  } else {
+    any at, nesting in nestings {
+      above[at] + own_level(nesting, node.kind) > nesting.max_levels
+    }
+  }
+
   var levels = copy above
   for at, nesting in nestings {
     if not is_counted(nesting, node) { continue }
@@ -71,8 +127,12 @@ fn limits_in_reach(nodes: [Node], nestings: [Nesting]) -> List<List<Bool>> {
 
 // Gives each distinct state a number.
 type Numbering { states: List<State> = [], numbers: Map<State, Size> = Map() }
+  claim every state, number in @numbers { number < @states.size and @states[number] == state }
 
 fn Numbering.number(edit self, take state: State) -> Size {
+  claim result < @states.size and @states[result] == old state
+  claim @states == old @states or @states == old @states + [old state]
+
   if @numbers.get(state) is some(number) { return number }
 
   number = @states.size
@@ -87,8 +147,14 @@ fn Numbering.number_children(
   levels: [Whole],
   in_reach: [List<Bool>],
 ) -> List<Size> {
+  claim extends(old @states, @states, levels.size)
+  claim result.size == node.children.size and are_children(@states, result, node, levels)
+
   var numbers = List<Size>()
-  for child in node.children {
+  for at, child in node.children {
+    invariant extends(old @states, @states, levels.size)
+    invariant numbers.size == at and are_children(@states, numbers, node, levels)
+
     numbers.push(@number(State { node: child, levels: relevant_levels(levels, in_reach, child) }))
   }
 
@@ -98,5 +164,27 @@ fn Numbering.number_children(
 // Forgets the levels of limits that can't apply inside a node. Otherwise the states of unrelated
 // recursions would multiply.
 fn relevant_levels(levels: [Whole], in_reach: [List<Bool>], node: Size) -> List<Whole> {
+  claim are_at_most(result, levels)
+
   List.filled_by(levels.size, at => if in_reach[at][node] { levels[at] } else { Whole(0) })
+}
+
+spec fn are_at_most(fewer: [Whole], levels: [Whole]) -> Bool {
+  fewer.size == levels.size and every at, level in fewer { level <= levels[at] }
+}
+
+// States are only added, and each new one has a level for every limit.
+spec fn extends(before: [State], after: [State], limit_count: Int) -> Bool {
+  before.size <= after.size and every at, state in after {
+    if at < before.size { state == before[at] } else { state.levels.size == limit_count }
+  }
+}
+
+// Whether these are the numbers of states for a node's first children.
+spec fn are_children(states: [State], numbers: [Size], node: Node, levels: [Whole]) -> Bool {
+  numbers.size <= node.children.size and every at, number in numbers {
+    number < states.size
+      and states[number].node == node.children[at]
+      and are_at_most(states[number].levels, levels)
+  }
 }
