@@ -10,6 +10,7 @@ import ./core/proposals
 import ./core/ranking
 import ./core/reports
 import ./core/schemas
+import ./core/values
 import ./costs { CostModel, Whole }
 
 pub type Bound = bounds.Bound
@@ -25,7 +26,26 @@ pub type Proposal = proposals.Proposal
 pub type Change = proposals.Change
 pub type Refusal = proposals.Refusal
 
-pub fn analyze(schema: Schema, model: CostModel) -> Report { reports.report_on(schema, model) }
+// Any record at all. Only claims use it.
+pub type Value = values.Value
+
+// Finds the worst size and depth of a valid record, and what's responsible for that size.
+pub fn analyze(schema: Schema, model: CostModel) -> Report {
+  // No valid record is larger or deeper than a number that's reported.
+  claim every record: Value {
+    if schema.accepts(record) and result.size is :at_most(size) {
+      schema.size_of(record, model) <= size
+    }
+  }
+
+  claim every record: Value {
+    if schema.accepts(record) and result.depth is :at_most(depth) {
+      schema.depth_of(record) <= depth
+    }
+  }
+
+  reports.report_on(schema, model)
+}
 
 pub fn need(path: Str, minimum: Whole) -> Need { Need { path, minimum } }
 

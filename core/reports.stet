@@ -5,7 +5,8 @@ import ./bounds { Bound }
 import ./causes { Cause, causes_in }
 import ./ranking { Share, rank }
 import ./schemas { Schema }
-import ./worst
+import ./values { Value }
+import ./worst { Worst }
 
 pub data Report {
   // In encoded bytes.
@@ -34,8 +35,16 @@ Report is Shown {
 pub fn Report.fits(self, budget: Int) -> Bool { @size.is_within(budget) }
 
 pub fn report_on(schema: Schema, model: CostModel) -> Report {
+  claim every record: Value {
+    if schema.accepts(record) {
+      result.size.covers(schema.size_of(record, model))
+        and result.depth.covers(schema.depth_of(record))
+    }
+  }
+
   table = worst.worst_cases(schema, model)
-  record = worst.worst_record(table)
-  ranking = if record.size is :unbounded { List<Share>() } else { rank(schema, model, table) }
-  Report { size: record.size, depth: record.depth, ranking, causes: causes_in(schema) }
+  proof worst.records_are_covered(schema, model, table)
+  Worst { size, depth } = worst.worst_record(table)
+  ranking = if size is :unbounded { List<Share>() } else { rank(schema, model, table) }
+  Report { size, depth, ranking, causes: causes_in(schema) }
 }

@@ -1,11 +1,13 @@
 // A schema that has been checked and unrolled, and is ready to be measured under any cost model.
 
 import graph { Graph }
+import ../costs { CostModel }
 import ../shapes { Definition, Nesting }
 import ./bounds { Whole }
 import ./outlines { Outline }
 import ./problems { SchemaError }
 import ./unrolling { Layout }
+import ./values { Value, depth_of, is_valid, levels_of, size_of }
 
 pub type Schema {
   // Shared by the schemas that differ from this one only in their limits.
@@ -16,7 +18,7 @@ pub type Schema {
   internal order: List<u32>,
   // Whether each state has any valid value at all.
   internal is_possible: List<Bool>,
-} where node_limits.size == layout.nodes.size
+} where node_limits.size == layout.nodes.size and is_possible.size == layout.states.size
 
 // The maximum length or count at a path, or none if it has no maximum.
 pub data Limit { path: Text, max: Whole? }
@@ -114,3 +116,18 @@ fn can_complete(layout: Layout, is_possible: [Bool], state: Size) -> Bool {
     :repeated => true
   }
 }
+
+// Whether a value is a valid record.
+pub spec fn Schema.accepts(self, record: Value) -> Bool {
+  record.node == 0
+    and is_valid(@layout.nodes, @node_limits, record)
+    and every nesting in @layout.nestings {
+      levels_of(@layout.nodes, nesting, record) <= nesting.max_levels
+    }
+}
+
+pub spec fn Schema.size_of(self, record: Value, model: CostModel) -> Int {
+  size_of(model, @layout.nodes, record)
+}
+
+pub spec fn Schema.depth_of(self, record: Value) -> Int { depth_of(@layout.nodes, record) }

@@ -1,10 +1,14 @@
 // Works out the worst size and depth of a value in each of a schema's states.
 
+part proofs/worst
+
 import ../costs { CostModel }
 import ./bounds { Bound, Whole }
 import ./outlines { Kind }
 import ./pricing
 import ./schemas { Schema }
+import ./unrolling { is_linked }
+import ./values { Value, depth_of, is_child, is_valid, length_of, levels_of, own_level, size_of }
 
 // The largest value needn't be the deepest one.
 pub data Worst { size: Bound, depth: Bound }
@@ -17,6 +21,8 @@ const endless = Worst { size: :unbounded, depth: :unbounded }
 // Every state starts as unbounded, and is worked out again from its children until nothing changes.
 // So one that can reach a cycle stays unbounded, and the others come down to their real sizes.
 pub fn worst_cases(schema: Schema, model: CostModel) -> List<Worst?> {
+  claim result.size == schema.layout.states.size and is_settled(schema, model, result)
+
   var table = schema.is_possible.map(is_possible => if is_possible { some(endless) } else { none })
   loop {
     for state in schema.order { table[state] = worst_case(schema, model, table, state) }
@@ -29,10 +35,20 @@ pub fn worst_record(table: [Worst?]) -> Worst {
 }
 
 pub fn size_bound(schema: Schema, model: CostModel) -> Bound {
-  worst_record(worst_cases(schema, model)).size
+  claim every record: Value {
+    if schema.accepts(record) { result.covers(schema.size_of(record, model)) }
+  }
+
+  table = worst_cases(schema, model)
+  proof records_are_covered(schema, model, table)
+  worst_record(table).size
 }
 
 fn is_settled(schema: Schema, model: CostModel, table: [Worst?]) -> Bool {
+  claim if result {
+    every state, worst in table { worst == worst_case(schema, model, table, state) }
+  }
+
   for state, worst in table {
     if worst != worst_case(schema, model, table, state) { return false }
   }
@@ -41,6 +57,9 @@ fn is_settled(schema: Schema, model: CostModel, table: [Worst?]) -> Bool {
 }
 
 fn worst_case(schema: Schema, model: CostModel, table: [Worst?], state: Size) -> Worst? {
+  require state < table.size, table.size == schema.layout.states.size
+  claim never panics
+
   kind = schema.layout.node_of(state).kind
   Contents { count, worst } = try contents_of(schema, table, state)
   Worst {
@@ -59,6 +78,9 @@ table own_depth(kind: Kind) -> Whole {
 pub data Contents { count: Bound, worst: Worst }
 
 pub fn contents_of(schema: Schema, table: [Worst?], state: Size) -> Contents? {
+  require state < table.size, table.size == schema.layout.states.size
+  claim never panics
+
   children = try schema.layout.links[state]
   kind = schema.layout.node_of(state).kind
   limit: Bound = if schema.limit_of(state) is some(n) { :at_most(n) } else { :unbounded }
@@ -80,8 +102,18 @@ pub fn contents_of(schema: Schema, table: [Worst?], state: Size) -> Contents? {
 
 // The worst case of one value of each child, or none if one of them has no value.
 fn all_of(table: [Worst?], children: [Size]) -> Worst? {
+  proved require every child in children { child < table.size }
+  claim never panics
+  claim if result is some(total) {
+    adds_up(table, children, total)
+  } else {
+    any child in children { table[child] is none }
+  }
+
   var total = nothing
-  for child in children {
+  for at, child in children {
+    invariant adds_up(table, children[..at], total)
+
     part = try table[child]
     total = Worst { size: total.size.plus(part.size), depth: total.depth.max(part.depth) }
   }
@@ -91,8 +123,14 @@ fn all_of(table: [Worst?], children: [Size]) -> Worst? {
 
 // The worst case of one value of any child, or none if none of them has a value.
 fn any_of(table: [Worst?], children: [Size]) -> Worst? {
+  proved require every child in children { child < table.size }
+  claim never panics
+  claim every child in children { is_no_better(result, table[child]) }
+
   var found: Worst? = none
-  for child in children {
+  for at, child in children {
+    invariant every done in children[..at] { is_no_better(found, table[done]) }
+
     part = table[child] else continue
     so_far = found else nothing
     found = Worst { size: so_far.size.max(part.size), depth: so_far.depth.max(part.depth) }
