@@ -53,5 +53,21 @@ pub fn need(path: Str, minimum: Whole) -> Need { Need { path, minimum } }
 // limits are cut first. One that has no stated need may be cut to 1.
 pub fn propose(schema: Schema, model: CostModel, budget: Whole, needs: [Need] = []) -> Proposal
     fails Refusal {
+  // Every record that's valid under the proposed limits fits the budget.
+  claim if succeeds { proposals.always_fits(result.schema, model, budget) }
+
+  // No limit is below a stated minimum, and no need is ignored.
+  claim if succeeds {
+    every stated in needs { proposals.meets(result.schema, stated) }
+  }
+
+  // No limit is looser than it was, and nothing else has changed.
+  claim if succeeds { proposals.is_tightening(schema, result.schema) }
+
+  // The list of changes says exactly how the two schemas differ.
+  claim if succeeds {
+    proposals.are_the_changes(result.changes, schema, result.schema)
+  }
+
   proposals.propose(schema, model, budget, needs)
 }

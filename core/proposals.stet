@@ -9,6 +9,7 @@ import ./bounds { Bound, Whole }
 import ./causes { Cause, causes_in }
 import ./outlines { Node }
 import ./schemas { Schema }
+import ./values { Value }
 import ./worst
 
 // The least that a path's length or count limit may be.
@@ -48,7 +49,18 @@ const default_minimum = 1
 
 pub fn propose(schema: Schema, model: CostModel, budget: Whole, needs: [Need]) -> Proposal
     fails Refusal {
-  for need in needs { check_need(schema, need) }
+  claim if succeeds { always_fits(result.schema, model, budget) }
+  claim if succeeds { is_tightening(schema, result.schema) }
+  claim if succeeds { are_the_changes(result.changes, schema, result.schema) }
+  claim if succeeds {
+    every need in needs { meets(result.schema, need) }
+  }
+
+  for at, need in needs {
+    invariant every checked in needs[..at] { meets(schema, checked) }
+
+    check_need(schema, need)
+  }
 
   search = Search { schema, model, budget, ranges: ranges_for(schema, budget, needs) }
   var levels = List.filled(search.ranges.size, Whole(0))
@@ -60,11 +72,19 @@ pub fn propose(schema: Schema, model: CostModel, budget: Whole, needs: [Need]) -
 }
 
 fn check_need(schema: Schema, need: Need) fails Refusal {
-  at = schema.layout.nodes.find_where(node => node.has_limit_at(need.path))
-    else fail :unknown_path(need.path)
-  if schema.node_limits[at] is some(limit) and limit < need.minimum {
-    fail :need_above_limit(need.path, limit)
+  claim succeeds == meets(schema, need)
+
+  var is_known = false
+  for at, node in schema.layout.nodes {
+    if not node.has_limit_at(need.path) { continue }
+    if schema.node_limits[at] is some(limit) and limit < need.minimum {
+      fail :need_above_limit(need.path, limit)
+    }
+
+    is_known = true
   }
+
+  if not is_known { fail :unknown_path(need.path) }
 }
 
 // Explains why a schema whose limits are all at their minimums doesn't fit.
@@ -78,19 +98,38 @@ data Range { floor: Whole, ceiling: Whole } where floor <= ceiling
 
 // Returns each node's range, or none if it has no limit that could matter.
 fn ranges_for(schema: Schema, budget: Whole, needs: [Need]) -> List<Range?> {
+  claim result.size == schema.node_limits.size
+  claim every at, found in result {
+    if found is some(range) {
+      is_allowed(range, schema.layout.nodes[at], schema.node_limits[at], needs)
+    }
+  }
+
   matters = limits_that_matter(schema)
   List.filled_by(schema.node_limits.size, at => {
-    if not matters[at] { return none }
-
-    floor = stated_minimum(schema.layout.nodes[at], needs) else default_minimum
-
-    // Unless its items are free, nothing that's longer than the budget can fit it.
-    ceiling = schema.node_limits[at] else max(budget, floor)
-    some(Range { floor: min(floor, ceiling), ceiling })
+    if matters[at] {
+      some(range_for(schema.layout.nodes[at], schema.node_limits[at], budget, needs))
+    } else {
+      none
+    }
   })
 }
 
+fn range_for(node: Node, limit: Whole?, budget: Whole, needs: [Need]) -> Range {
+  claim is_allowed(result, node, limit, needs)
+
+  floor = stated_minimum(node, needs) else default_minimum
+
+  // Unless its items are free, nothing that's longer than the budget can fit it.
+  ceiling = limit else max(budget, floor)
+  Range { floor: min(floor, ceiling), ceiling }
+}
+
 fn stated_minimum(node: Node, needs: [Need]) -> Whole? {
+  claim every need in needs {
+    if is_about(need, node) { result is some(most) and most >= need.minimum }
+  }
+
   needs.filter(need => node.has_limit_at(need.path)).map(need => need.minimum).max()
 }
 
@@ -122,6 +161,9 @@ fn Search.fits(self, levels: [Whole]) -> Bool {
 
 // Sets some nodes to a level, unless that would break the budget.
 fn Search.try_level(self, edit levels: List<Whole>, nodes: [Size], level: Whole) -> Bool {
+  proved require @fits(levels)
+  claim @fits(levels)
+
   var raised = copy levels
   for node in nodes { raised[node] = level }
   if not @fits(raised) { return false }
@@ -132,6 +174,9 @@ fn Search.try_level(self, edit levels: List<Whole>, nodes: [Size], level: Whole)
 
 // Each round stops at least one limit, since they didn't all fit one level higher.
 fn Search.raise_all(self, edit levels: List<Whole>) {
+  proved require @fits(levels)
+  claim @fits(levels)
+
   var rising = List.filled_by(@ranges.size, at => Size(at)).filter(at => @ranges[at] is not none)
   while not rising.is_empty() {
     level = @raise_together(edit levels, rising)
@@ -150,6 +195,9 @@ fn Search.raise_all(self, edit levels: List<Whole>) {
 
 // Finds the highest level at which these nodes all fit, by binary search, and leaves them there.
 fn Search.raise_together(self, edit levels: List<Whole>, nodes: [Size]) -> Whole {
+  proved require @fits(levels)
+  claim @fits(levels)
+
   var low: Whole = 0, high: Whole = 0
   for node in nodes {
     low = max(low, levels[node])
@@ -169,6 +217,9 @@ fn Search.range_of(self, node: Size) -> Range {
 }
 
 fn changes_between(before: Schema, after: Schema) -> List<Change> {
+  require after.node_limits.size == before.node_limits.size
+  claim are_the_changes(result, before, after)
+
   var changes = List<Change>()
   for at, from in before.node_limits {
     if after.node_limits[at] is some(to) and from != to {
@@ -177,4 +228,67 @@ fn changes_between(before: Schema, after: Schema) -> List<Change> {
   }
 
   changes.sorted_by(change => change.path[..])
+}
+
+// What a proposal promises
+
+pub spec fn always_fits(schema: Schema, model: CostModel, budget: Int) -> Bool {
+  every record: Value {
+    if schema.accepts(record) { schema.size_of(record, model) <= budget }
+  }
+}
+
+// Only limits have changed, and none has been raised or removed.
+pub spec fn is_tightening(before: Schema, after: Schema) -> Bool {
+  identical(after.layout, before.layout) and every at, limit in before.node_limits {
+    if limit is some(was) { after.node_limits[at] is some(now) and now <= was } else { true }
+  }
+}
+
+// Every limit that was lowered or added is listed, and nothing else is.
+pub spec fn are_the_changes(changes: [Change], before: Schema, after: Schema) -> Bool {
+  (every at, limit in before.node_limits {
+    if at < after.node_limits.size and after.node_limits[at] is some(now) and limit != now {
+      any change in changes { is_change_at(change, before, after, at) }
+    } else {
+      true
+    }
+  })
+    and every change in changes {
+      any at in 0..before.node_limits.size { is_change_at(change, before, after, at) }
+    }
+}
+
+spec fn is_change_at(change: Change, before: Schema, after: Schema, at: Int) -> Bool {
+  0 <= at < before.node_limits.size
+    and at < after.node_limits.size
+    and change.path == before.layout.nodes[at].path
+    and change.from == before.node_limits[at]
+    and after.node_limits[at] == change.to
+    and change.from != change.to
+}
+
+// The need's path exists, and allows at least its minimum.
+pub spec fn meets(schema: Schema, need: Need) -> Bool {
+  (any node in schema.layout.nodes { is_about(need, node) })
+    and every at, node in schema.layout.nodes {
+      if is_about(need, node) and schema.node_limits[at] is some(limit) {
+        limit >= need.minimum
+      } else {
+        true
+      }
+    }
+}
+
+spec fn is_about(need: Need, node: Node) -> Bool {
+  node.path == need.path and node.kind is :text(_) | :bytes | :list | :map
+}
+
+// Nothing in the range is looser than the old limit, or breaks a need that the old limit met.
+spec fn is_allowed(range: Range, node: Node, limit: Whole?, needs: [Need]) -> Bool {
+  (limit is none or limit == range.ceiling) and every need in needs {
+    not is_about(need, node)
+      or range.floor >= need.minimum
+      or (limit is some(was) and was < need.minimum)
+  }
 }
