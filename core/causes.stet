@@ -30,6 +30,8 @@ Cause is Shown {
 pub fn causes_in(schema: Schema) -> List<Cause> {
   holds = schema.live_graph()
   components = holds.strongly_connected_components()
+
+  // allow(slow-guard): it only checks the one starting state.
   nearest_first = holds.reachable([0])
   parents = first_parents(holds, nearest_first)
 

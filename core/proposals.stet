@@ -136,6 +136,8 @@ fn stated_minimum(node: Node, needs: [Need]) -> Whole? {
 // Whether some valid record has a character, a byte or an item that each node's limit counts.
 fn limits_that_matter(schema: Schema) -> List<Bool> {
   var matters = List.filled(schema.node_limits.size, false)
+
+  // allow(slow-guard): it only checks the one starting state.
   for state in schema.live_graph().reachable([0]) {
     if schema.can_fill(state) { matters[schema.layout.states[state].node] = true }
   }

@@ -23,6 +23,7 @@ pub fn rank(schema: Schema, model: CostModel, table: [Worst?]) -> List<Share> {
   share_for(edit shares, layout.node_of(0).path).occurrences = :at_most(1)
 
   // A bounded record has no cycle, so this reaches each state after all of those that hold it.
+  // allow(slow-guard): it only checks the one starting state.
   for state in reverse holds.postorder([0]) {
     node = layout.node_of(state)
     contents = worst.contents_of(schema, table, state) else panic("only live states are held")

@@ -39,6 +39,8 @@ pub fn Schema.new(
   }
 
   layout = Layout.new(nodes, copy nestings, max_states)
+
+  // allow(slow-guard): it only checks the one starting state.
   order = graph_of(layout.states.size, state => copy layout.children_of(state)).postorder([0])
   is_possible = possible_states(layout, order)
   if not is_possible[0] { fail :no_valid_record }
