@@ -11,3 +11,16 @@
 4. With the proposed limits, every valid record fits my budget.
 5. No proposed limit is below a minimum that I stated, or looser than the one that I had.
 6. I'm only told that my budget can't be met if my minimums don't fit it.
+
+## Other rules
+- A bound can be a little high in three cases. A map's keys are all counted at their largest, though they have to differ. A text's limit in bytes is all charged at its costliest character's rate, rounded up. JSON's backspace and form feed are counted as six bytes.
+- Each record, list, map and case with a payload is one level of depth. A lone scalar has depth 0.
+- A list, a text or a recursion with no limit is unbounded even if the cost model makes it free.
+- A missing limit that no valid record can reach is neither blamed nor changed.
+- A schema that has no finite valid record is refused.
+- An optional field is counted as written, with null if that's larger.
+- A name that's empty, or has `.`, `[` or `"` in it, is quoted in a path, as in `Order."a.b"`.
+- A path's share of the ranking leaves out the paths inside it. Of equally large cases, the first is ranked. Equal shares are in order of path, and shares of 0 are left out.
+- If two needs name one path, the larger applies.
+- A limit that was missing is never proposed above the budget, unless its need is.
+- A width never shrinks as its number grows, whatever order its steps are in.
