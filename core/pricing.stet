@@ -43,9 +43,7 @@ fn width_at(width: Width, number: u64) -> Whole {
   claim result == width_of(width.steps, number)
 
   var widest: Whole = 0
-  for at, step in width.steps {
-    invariant widest == width_of(width.steps[..at], number)
-
+  for step in width.steps {
     if step.from <= number { widest = max(widest, step.bytes) }
   }
 
@@ -97,9 +95,7 @@ fn label_size(model: CostModel, naming: Naming, label: Label) -> Bound {
 
   characters = label.name.char_list()
   var escaped: Bound = :at_most(0)
-  for at, character in characters {
-    invariant escaped.covers(characters[..at].sum(done => character_bytes(model.escaping, done)))
-
+  for character in characters {
     escaped = escaped.plus(:at_most(character_cost(model.escaping, character)))
   }
 

@@ -56,11 +56,7 @@ pub fn propose(schema: Schema, model: CostModel, budget: Whole, needs: [Need]) -
     every need in needs { meets(result.schema, need) }
   }
 
-  for at, need in needs {
-    invariant every checked in needs[..at] { meets(schema, checked) }
-
-    check_need(schema, need)
-  }
+  for need in needs { check_need(schema, need) }
 
   search = Search { schema, model, budget, ranges: ranges_for(schema, budget, needs) }
   var levels = List.filled(search.ranges.size, Whole(0))

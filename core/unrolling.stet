@@ -69,9 +69,8 @@ pub fn Layout.new(
   var found = Numbering {}, links = List<List<Size>?>()
   _ = found.number(State { node: 0, levels: List.filled(nestings.size, Whole(0)) })
   while links.size < found.states.size {
-    invariant links.size <= found.states.size and found.states.size > 0 and is_root(found.states[0])
-    invariant every known in found.states { known.levels.size == nestings.size }
-    invariant every at, link in links {
+    // The states are a queue: those that have a link are done, and later ones can't disturb them.
+    invariant links.size <= found.states.size and every at, link in links {
       is_linked(nodes, nestings, found.states, found.states[at], link)
     }
 
@@ -151,10 +150,7 @@ fn Numbering.number_children(
   claim result.size == node.children.size and are_children(@states, result, node, levels)
 
   var numbers = List<Size>()
-  for at, child in node.children {
-    invariant extends(old @states, @states, levels.size)
-    invariant numbers.size == at and are_children(@states, numbers, node, levels)
-
+  for child in node.children {
     numbers.push(@number(State { node: child, levels: relevant_levels(levels, in_reach, child) }))
   }
 

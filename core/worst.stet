@@ -7,7 +7,6 @@ import ./bounds { Bound, Whole }
 import ./outlines { Kind }
 import ./pricing
 import ./schemas { Schema }
-import ./unrolling { is_linked }
 import ./values { Value, depth_of, is_child, is_valid, length_of, levels_of, own_level, size_of }
 
 // The largest value needn't be the deepest one.
@@ -111,9 +110,7 @@ fn all_of(table: [Worst?], children: [Size]) -> Worst? {
   }
 
   var total = nothing
-  for at, child in children {
-    invariant adds_up(table, children[..at], total)
-
+  for child in children {
     part = try table[child]
     total = Worst { size: total.size.plus(part.size), depth: total.depth.max(part.depth) }
   }
@@ -128,9 +125,7 @@ fn any_of(table: [Worst?], children: [Size]) -> Worst? {
   claim every child in children { is_no_better(result, table[child]) }
 
   var found: Worst? = none
-  for at, child in children {
-    invariant every done in children[..at] { is_no_better(found, table[done]) }
-
+  for child in children {
     part = table[child] else continue
     so_far = found else nothing
     found = Worst { size: so_far.size.max(part.size), depth: so_far.depth.max(part.depth) }

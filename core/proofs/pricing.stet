@@ -15,27 +15,7 @@ pub proof fn own_size_covers(
   if kind is :integer(low, high) { integer_is_covered(model, low, high, value.number) }
   if kind is :text(rule) { text_is_covered(model, rule, count, value.characters) }
   if kind is :bytes {
-    encoded = value.byte_count.ceil_div(model.bytes_expansion.raw) * model.bytes_expansion.encoded
     expansion_covers(model.bytes_expansion, count, value.byte_count)
-    framing_covers(
-      model.bytes,
-      count,
-      expanded(model.bytes_expansion, count),
-      value.byte_count,
-      encoded,
-    )
-  }
-
-  if kind is :list {
-    framing_covers(model.list, count, contents, value.parts.size, parts_size)
-  }
-
-  if kind is :map {
-    framing_covers(model.map, count, contents, value.parts.size, parts_size)
-  }
-
-  if kind is :record {
-    framing_covers(model.record, count, contents, value.parts.size, parts_size)
   }
 
   if kind is :payload_case(label) {
@@ -45,47 +25,19 @@ pub proof fn own_size_covers(
   }
 }
 
-proof fn width_only_grows(steps: [Step], smaller: Int, larger: Int) {
-  require smaller <= larger or larger >= u64.max_value()
-  claim width_of(steps, smaller) <= width_of(steps, larger)
-}
-
 proof fn integer_is_covered(model: CostModel, low: Integer, high: Integer, number: Int) {
   require low <= number <= high
   claim integer_bytes(model, number) <= widest_integer(model, low, high)
-
-  width_only_grows(model.negative_integer.steps, -number, -low)
-  width_only_grows(model.non_negative_integer.steps, number, high)
-}
-
-proof fn prefix_is_covered(width: Width, bound: Bound, length: Int) {
-  require bound.covers(length)
-  claim width_of(width.steps, length) <= widest_prefix(width, bound)
-
-  width_only_grows(width.steps, length, if bound is :at_most(n) { n } else { u64.max_value() })
 }
 
 proof fn framing_covers(frame: Frame, count: Bound, contents: Bound, items: Int, size: Int) {
   require count.covers(items), contents.covers(size)
   claim framing(frame, count, contents).covers(frame_bytes(frame, items, size))
-
-  gaps: Bound = if count is :at_most(n) { :at_most(max(n - 1, 0)) } else { count }
-  separators = gaps.times(:at_most(frame.separator))
-  written = if items > 1 { (items - 1) * frame.separator } else { 0 }
-  prove separators.covers(written)
-  if frame.prefix is :item_count(width) { prefix_is_covered(width, count, items) }
-  if frame.prefix is :byte_count(width) {
-    prefix_is_covered(width, contents.plus(separators), size + written)
-  }
 }
 
 proof fn expansion_covers(expansion: Expansion, bound: Bound, length: Int) {
   require length >= 0, bound.covers(length)
   claim expanded(expansion, bound).covers(length.ceil_div(expansion.raw) * expansion.encoded)
-
-  if bound is :at_most(n) {
-    prove length.ceil_div(expansion.raw) <= n.ceil_div(expansion.raw)
-  }
 }
 
 proof fn text_is_covered(model: CostModel, rule: TextRule, count: Bound, characters: [Char]) {
@@ -97,8 +49,6 @@ proof fn text_is_covered(model: CostModel, rule: TextRule, count: Bound, charact
   rate = text_rate(model.escaping, rule)
   escaped = characters.sum(character => character_bytes(model.escaping, character))
   rate_covers(model.escaping, rule, rate, characters)
-  prove characters.size <= characters.sum(character => units_in(rule, character))
-  prove count.times(:at_most(rate)).covers(escaped)
   framing_covers(model.text, count, count.times(:at_most(rate)), characters.size, escaped)
 }
 

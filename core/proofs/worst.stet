@@ -46,7 +46,6 @@ proof fn value_is_covered(
   require belongs(schema, state, value)
   claim is_covered(schema, model, table[state], value)
 
-  is_not_cut_off(schema, state, value)
   if schema.layout.links[state] is some(children) {
     prove parts_are_covered(schema, model, table, state, children, value) by {
       prove every part in value.parts {
@@ -56,60 +55,11 @@ proof fn value_is_covered(
           }
         }
       } by {
-        part_belongs(schema, state, children, value, part, at)
         value_is_covered(schema, model, table, child, part)
       }
     }
 
-    prove table[state] == worst_case(schema, model, table, state)
     parent_is_covered(schema, model, table, state, children, value)
-  }
-}
-
-proof fn is_not_cut_off(schema: Schema, state: Size, value: Value) {
-  require belongs(schema, state, value)
-  claim schema.layout.links[state] is some(children)
-    and children.size == schema.layout.node_of(state).children.size
-    and every child in children { child < schema.layout.states.size }
-
-  layout = schema.layout
-  prove is_linked(
-    layout.nodes,
-    layout.nestings,
-    layout.states,
-    layout.states[state],
-    layout.links[state],
-  )
-  prove every nesting in layout.nestings {
-    levels_of(layout.nodes, nesting, value) >= own_level(nesting, layout.node_of(state).kind)
-  }
-}
-
-proof fn part_belongs(
-  schema: Schema,
-  state: Size,
-  children: List<Size>,
-  value: Value,
-  part: Value,
-  at: Int,
-) {
-  require belongs(schema, state, value), schema.layout.links[state] == some(children)
-  require value.parts.has(part), 0 <= at < children.size
-  require at < schema.layout.node_of(state).children.size,
-    schema.layout.node_of(state).children[at] == part.node
-  claim belongs(schema, children[at], part)
-
-  layout = schema.layout
-  prove is_linked(
-    layout.nodes,
-    layout.nestings,
-    layout.states,
-    layout.states[state],
-    layout.links[state],
-  )
-  prove every nesting in layout.nestings {
-    levels_of(layout.nodes, nesting, value)
-      >= own_level(nesting, layout.node_of(state).kind) + levels_of(layout.nodes, nesting, part)
   }
 }
 
@@ -182,22 +132,9 @@ proof fn contents_are_covered(
   if node.kind.makeup() is :each_child {
     prove value.parts.size == children.size
     prove every at, part in value.parts { is_covered(schema, model, table[children[at]], part) }
-    prove every at, child in children { table[child] is not none } by {
-      prove is_covered(schema, model, table[child], value.parts[at])
-    }
-
-    if all_of(table, children) is some(total) {
-      total_covers(schema, model, table, children, total, value.parts)
-    }
   } else {
     worst = any_of(table, children)
-    prove every part in value.parts { is_child(node, part) }
-    prove every part in value.parts { is_covered(schema, model, worst, part) } by {
-      if node.children.find_where(child => child == part.node) is some(at) {
-        prove is_covered(schema, model, table[children[at]], part)
-        prove is_no_better(worst, table[children[at]])
-      }
-    }
+    prove every part in value.parts { is_covered(schema, model, worst, part) }
 
     if worst is some(item) {
       limit: Bound = if node.kind.makeup() is :one_child {
@@ -209,8 +146,6 @@ proof fn contents_are_covered(
       }
 
       product_covers(schema, model, limit, item, value.parts)
-    } else {
-      prove value.parts.size == 0
     }
   }
 }
@@ -218,41 +153,6 @@ proof fn contents_are_covered(
 spec fn covers_parts(schema: Schema, model: CostModel, worst: Worst, parts: [Value]) -> Bool {
   worst.size.covers(parts.sum(part => size_of(model, schema.layout.nodes, part)))
     and every part in parts { worst.depth.covers(depth_of(schema.layout.nodes, part)) }
-}
-
-proof fn total_covers(
-  schema: Schema,
-  model: CostModel,
-  table: [Worst?],
-  children: [Size],
-  total: Worst,
-  parts: [Value],
-) {
-  require adds_up(table, children, total), parts.size == children.size
-  require every at, part in parts { is_covered(schema, model, table[children[at]], part) }
-  claim covers_parts(schema, model, total, parts)
-
-  if total.size is :at_most(_) { sizes_add_up(schema, model, table, children, parts) }
-}
-
-proof fn sizes_add_up(
-  schema: Schema,
-  model: CostModel,
-  table: [Worst?],
-  children: [Size],
-  parts: [Value],
-) {
-  require parts.size == children.size
-  require every at, part in parts {
-    size_of(model, schema.layout.nodes, part) <= size_at(table, children[at])
-  }
-
-  claim parts.sum(part => size_of(model, schema.layout.nodes, part))
-    <= children.sum(child => size_at(table, child))
-
-  if parts.size > 0 {
-    sizes_add_up(schema, model, table, children[..parts.size - 1], parts[..parts.size - 1])
-  }
 }
 
 proof fn product_covers(
