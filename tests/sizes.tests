@@ -89,3 +89,10 @@ test "a case that can never be completed doesn't count" {
 expect Schema.new([define("T", named("T"))]) fails :no_valid_record
 expect Schema.new([tree], [nesting(["Tree"], 0)]) fails :no_valid_record
 expect Schema.new([tree], [nesting(["Trie"], 3)]) fails :unknown_nested_type("Trie")
+
+test "a very deep recursion needs no deep stack" {
+  set_time_limit(120s)
+  chain = Schema.new([define("T", list(named("T"), 1))], [nesting(["T"], 100_000)])
+  report = recordsize.analyze(chain, costs.json())
+  expect (report.size, report.depth) == (:at_most(200_000), :at_most(100_000))
+}
