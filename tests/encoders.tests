@@ -156,7 +156,7 @@ fn varint(number: Size) -> List<u8> {
 
 fn with_size(bytes: [u8]) -> List<u8> { varint(bytes.size) + bytes }
 
-// Fields have no names, a case is its position, and everything else starts with its size in bytes.
+// A field or a case is known by its position, and everything else starts with its size in bytes.
 fn to_packed(value: Value) -> List<u8> {
   match value {
     :null => []
@@ -168,7 +168,9 @@ fn to_packed(value: Value) -> List<u8> {
     :optional(inner) => concat([[u8(1)], to_packed(inner)])
     :list(items) => with_size(items.map(item => to_packed(item)).join([u8(0)]))
     :map(entries) => with_size(entries.flat_map(((key, item)) => to_packed(key) + to_packed(item)))
-    :record(fields) => with_size(fields.flat_map(field => to_packed(field.1)))
+    :record(fields) => {
+      with_size(List.filled_by(fields.size, at => varint(at) + to_packed(fields[at].1)).join([]))
+    }
     :case(position, _, some(payload)) => with_size(varint(position) + to_packed(payload))
     :case(position, _, none) => varint(position)
   }

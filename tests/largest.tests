@@ -32,7 +32,7 @@ fn packed_model() -> CostModel {
     map: with_size,
     record: with_size,
     variant: with_size,
-    field_name: :position(costs.fixed(0)),
+    field_name: :position(costs.varint()),
     case_name: :position(costs.varint()),
   }
 }
@@ -195,7 +195,7 @@ test "no scalar is larger than its bound" (character: Char, whole: Int, fraction
   }
 }
 
-test "integers and lengths are exact on both sides of each power of two" {
+test "integers are exact on both sides of each power of two" {
   format = each(Format.all)
   for power in 0..=64 {
     for offset in [-1, 0, 1] {
@@ -205,21 +205,36 @@ test "integers and lengths are exact on both sides of each power of two" {
       }
     }
   }
+}
 
-  for length in [Size(255), 256, 65_535, 65_536] {
-    for shape in [
-      shapes.text(length, alphabet: :only("a")),
-      shapes.bytes(length),
-      shapes.list(:null, length),
-    ] {
-      search = Search {
-        sample: Sample { definitions: [], nestings: [] },
-        goal: :largest(format),
-        stand_in: 0,
-      }
+// Both sides of each count at which some format's head or position gets wider.
+const counts: List<Size> = [15, 16, 23, 24, 128, 129, 255, 256, 65_535, 65_536]
 
-      expect search.value(shape, []).map(value => format.encode(value).size)
-        == bound_on(shape, format)
-    }
+fn expect_exact(shape: Shape, format: Format) {
+  search = Search {
+    sample: Sample { definitions: [], nestings: [] },
+    goal: :largest(format),
+    stand_in: 0,
   }
+
+  expect search.value(shape, []).map(value => format.encode(value).size) == bound_on(shape, format)
+}
+
+test "lengths and counts are exact on both sides of each wider head" {
+  (format, count) = (each(Format.all), each(counts))
+  expect_exact(shapes.text(count, alphabet: :only("a")), format)
+  expect_exact(shapes.bytes(count), format)
+  expect_exact(shapes.list(:null, count), format)
+
+  // These keys are all as wide as each other, in every format.
+  expect_exact(shapes.map(shapes.integer(100_000, 999_999), :null, count), format)
+}
+
+test "a record with many fields is exact, and so is a variant with many cases" {
+  set_time_limit(120s)
+  (format, count) = (each(Format.all), each(counts))
+  names = List.filled_by(count, at => "n{at}")
+  expect_exact(shapes.record(names.map(name => shapes.field(name, :null))), format)
+  expect_exact(shapes.variant(names.map(name => shapes.case(name))), format)
+  expect_exact(shapes.variant(names.map(name => shapes.case(name, Shape.null))), format)
 }

@@ -28,6 +28,16 @@ test "the bound is the size of the largest record in JSON" {
     == like(`{"a\"":null,"é":{}}`, 2)
 }
 
+// These are too large to build, so their sizes are worked out by hand.
+test "a limit counts in full, however large it is" {
+  count = (1 << each(0..58)) + 1
+  expect worst(text(count)).0 == :at_most(2 + 6 * count)
+  expect worst(bytes(3 * count)).0 == :at_most(2 + 4 * count)
+  expect worst(list(null(), count)).0 == :at_most(1 + "null,".size * count)
+  expect worst(map(integer(), null(), count)).0
+    == :at_most(1 + `"-9223372036854775808":null,`.size * count)
+}
+
 test "the largest case and the deepest one may differ" {
   choice = variant([case("a_very_long_name"), case("x", list(null(), 1))])
   expect worst(choice) == like(`"a_very_long_name"`, 2)
