@@ -44,6 +44,11 @@ pub fn analyze(schema: Schema, model: CostModel) -> Report {
     }
   }
 
+  // If the report says that a budget is enough, no valid record is over it.
+  claim every budget: Int {
+    if result.fits(budget) { proposals.always_fits(schema, model, budget) }
+  }
+
   reports.report_on(schema, model)
 }
 

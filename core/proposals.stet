@@ -9,7 +9,7 @@ import ./bounds { Bound, Whole }
 import ./causes { Cause, causes_in }
 import ./outlines { Node }
 import ./schemas { Schema }
-import ./values { Value }
+import ./values { Value, is_limited_at }
 import ./worst
 
 // The least that a path's length or count limit may be.
@@ -278,9 +278,7 @@ pub spec fn meets(schema: Schema, need: Need) -> Bool {
     }
 }
 
-spec fn is_about(need: Need, node: Node) -> Bool {
-  node.path == need.path and node.kind is :text(_) | :bytes | :list | :map
-}
+spec fn is_about(need: Need, node: Node) -> Bool { is_limited_at(node, need.path) }
 
 // Nothing in the range is looser than the old limit, or breaks a need that the old limit met.
 spec fn is_allowed(range: Range, node: Node, limit: Whole?, needs: [Need]) -> Bool {

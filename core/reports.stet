@@ -32,7 +32,11 @@ Report is Shown {
 }
 
 // Whether every valid record is within a budget of bytes.
-pub fn Report.fits(self, budget: Int) -> Bool { @size.is_within(budget) }
+pub fn Report.fits(self, budget: Int) -> Bool {
+  claim result == (@size is :at_most(size) and size <= budget)
+
+  @size.is_within(budget)
+}
 
 pub fn report_on(schema: Schema, model: CostModel) -> Report {
   claim every record: Value {

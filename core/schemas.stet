@@ -7,7 +7,7 @@ import ./bounds { Whole }
 import ./outlines { Outline }
 import ./problems { SchemaError }
 import ./unrolling { Layout }
-import ./values { Value, depth_of, is_valid, levels_of, size_of }
+import ./values { Value, depth_of, has_limit, is_limited_at, is_valid, levels_of, size_of }
 
 pub type Schema {
   // Shared by the schemas that differ from this one only in their limits.
@@ -50,6 +50,16 @@ pub fn Schema.new(
 
 // Lists every text, bytes, list and map, by path.
 pub fn Schema.limits(self) -> List<Limit> {
+  claim every at, node in @layout.nodes {
+    if has_limit(node.kind) {
+      any limit in result { @is_limit_of(at, limit) }
+    }
+  }
+
+  claim every limit in result {
+    any at in 0..@node_limits.size { @is_limit_of(at, limit) }
+  }
+
   var limits = List<Limit>()
   for at, node in @layout.nodes {
     if node.kind.takes_limit() {
@@ -62,6 +72,17 @@ pub fn Schema.limits(self) -> List<Limit> {
 
 // Returns a schema with one limit set or removed, or none if `limits` doesn't list the path.
 pub fn Schema.with_limit(self, path: Str, max: Whole?) -> Schema? {
+  claim (result is not none) == any node in @layout.nodes { is_limited_at(node, path) }
+
+  // The limit at that path is now `max`, and nothing else has changed.
+  claim if result is some(changed) {
+    any at, node in @layout.nodes {
+      is_limited_at(node, path)
+        and changed.node_limits == @node_limits.with_item_at(at, max)
+        and identical(changed, Schema { ..self, node_limits: changed.node_limits })
+    }
+  }
+
   at = try @layout.nodes.find_where(node => node.has_limit_at(path))
   var changed = copy self
   changed.node_limits[at] = max
@@ -133,3 +154,9 @@ pub spec fn Schema.size_of(self, record: Value, model: CostModel) -> Int {
 }
 
 pub spec fn Schema.depth_of(self, record: Value) -> Int { depth_of(@layout.nodes, record) }
+
+spec fn Schema.is_limit_of(self, at: Int, limit: Limit) -> Bool {
+  0 <= at < @node_limits.size
+    and is_limited_at(@layout.nodes[at], limit.path)
+    and limit.max == @node_limits[at]
+}

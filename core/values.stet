@@ -48,12 +48,15 @@ pub spec fn is_in(alphabet: Alphabet, character: Char) -> Bool {
   }
 }
 
+pub spec fn has_limit(kind: Kind) -> Bool { kind is :text(_) | :bytes | :list | :map }
+
+// Whether a path names this node's length or count limit.
+pub spec fn is_limited_at(node: Node, path: Str) -> Bool {
+  node.path == path and has_limit(node.kind)
+}
+
 pub spec fn is_within_limit(kind: Kind, limit: Whole?, value: Value) -> Bool {
-  if kind is :text(_) | :bytes | :list | :map and limit is some(most) {
-    length_of(kind, value) <= most
-  } else {
-    true
-  }
+  if has_limit(kind) and limit is some(most) { length_of(kind, value) <= most } else { true }
 }
 
 pub spec fn length_of(kind: Kind, value: Value) -> Int {
