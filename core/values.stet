@@ -86,6 +86,10 @@ pub spec fn is_child(node: Node, part: Value) -> Bool {
   node.children.any(child => child == part.node)
 }
 
+pub spec fn are_same_key(kind: Kind, a: Value, b: Value) -> Bool {
+  if kind is :text(_) { a.characters == b.characters } else { a.number == b.number }
+}
+
 // The most values of a nesting limit's types on any one branch.
 pub spec fn levels_of(nodes: [Node], nesting: Nesting, value: Value) -> Int {
   claim result >= 0
