@@ -42,6 +42,20 @@ pub data Node { path: Text, kind: Kind, children: List<Size> }
 
 pub fn Node.has_limit_at(self, path: Str) -> Bool { @kind.takes_limit() and @path == path }
 
+// The node of a map's keys, or none if this node isn't a map.
+pub fn key_of(nodes: [Node], node: Node) -> Size? {
+  claim if result is some(key) { key < nodes.size }
+
+  if node.kind is not :map { return none }
+  [at] = node.children else return none
+  entry = try nodes.get(at)
+  if entry.kind is :entry(_) and entry.children is [key, _] and key < nodes.size {
+    key
+  } else {
+    none
+  }
+}
+
 // The definitions come first, so the root is node 0. Each node's length or count limit is kept
 // apart from it, since a proposal changes nothing else.
 pub data Outline { nodes: List<Node>, limits: List<Whole?> }

@@ -63,7 +63,7 @@ pub fn propose(schema: Schema, model: CostModel, budget: Whole, needs: [Need]) -
   if not search.fits(levels) { fail why_not(search.schema_at(levels), model) }
 
   search.raise_all(edit levels)
-  tightened = search.schema_at(levels)
+  tightened = search.without_idle_limits(search.schema_at(levels))
   Proposal { changes: changes_between(schema, tightened), schema: tightened }
 }
 
@@ -208,6 +208,30 @@ fn Search.raise_together(self, edit levels: List<Whole>, nodes: [Size]) -> Whole
   }
 
   low
+}
+
+// Takes back each added limit that the budget never stopped and that isn't needed, such as the
+// count of a map that runs out of keys first.
+fn Search.without_idle_limits(self, take tightened: Schema) -> Schema {
+  claim identical(result.layout, (old tightened).layout)
+  claim every at, limit in result.node_limits {
+    limit == (old tightened).node_limits[at] or (limit is none and @schema.node_limits[at] is none)
+  }
+
+  claim if always_fits(old tightened, @model, @budget) { always_fits(result, @model, @budget) }
+
+  for at, found in @ranges {
+    range = found else continue
+    if @schema.node_limits[at] is not none or tightened.node_limits[at] != range.ceiling {
+      continue
+    }
+
+    var looser = copy tightened
+    looser.node_limits[at] = none
+    if worst.size_bound(looser, @model).is_within(@budget) { tightened = looser }
+  }
+
+  tightened
 }
 
 fn Search.range_of(self, node: Size) -> Range {

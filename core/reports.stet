@@ -38,14 +38,15 @@ pub fn Report.fits(self, budget: Int) -> Bool {
   @size.is_within(budget)
 }
 
-pub fn report_on(schema: Schema, model: CostModel) -> Report {
+pub fn report_on(stated: Schema, model: CostModel) -> Report {
   claim every record: Value {
-    if schema.accepts(record) {
-      result.size.covers(schema.size_of(record, model))
-        and result.depth.covers(schema.depth_of(record))
+    if stated.accepts(record) {
+      result.size.covers(stated.size_of(record, model))
+        and result.depth.covers(stated.depth_of(record))
     }
   }
 
+  schema = stated.capped()
   table = worst.worst_cases(schema, model)
   proof worst.records_are_covered(schema, model, table)
   Worst { size, depth } = worst.worst_record(table)

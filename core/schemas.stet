@@ -4,6 +4,7 @@ import graph { Graph }
 import ../costs { CostModel }
 import ../shapes { Definition, Nesting }
 import ./bounds { Whole }
+import ./keys { capacity, is_capacity, value_is_within_capacity }
 import ./outlines { Outline }
 import ./problems { SchemaError }
 import ./unrolling { Layout }
@@ -87,6 +88,24 @@ pub fn Schema.with_limit(self, path: Str, max: Whole?) -> Schema? {
   var changed = copy self
   changed.node_limits[at] = max
   changed
+}
+
+// Lowers each map's count to the number of keys that it can have. Measure this schema, and not the
+// one that's stated.
+internal fn Schema.capped(take self) -> Schema {
+  claim identical(result.layout, (old self).layout)
+  claim every record: Value {
+    if (old self).accepts(record) { result.accepts(record) }
+  }
+
+  capacities = List.filled_by(@node_limits.size, at => capacity(@layout.nodes, @node_limits, at))
+  prove every record: Value {
+    if @accepts(record) { is_valid(@layout.nodes, capacities, record) }
+  } by {
+    value_is_within_capacity(@layout.nodes, @node_limits, capacities, record)
+  }
+
+  Schema { ..self, node_limits: capacities }
 }
 
 internal fn Schema.limit_of(self, state: Size) -> Whole? {

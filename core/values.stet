@@ -24,6 +24,7 @@ pub spec fn is_valid(nodes: [Node], limits: [Whole?], value: Value) -> Bool {
     and is_of_kind(nodes[value.node].kind, value)
     and is_within_limit(nodes[value.node].kind, limits[value.node], value)
     and has_right_parts(nodes[value.node], value.parts)
+    and has_distinct_keys(nodes, value)
     and every part in value.parts { is_valid(nodes, limits, part) }
 }
 
@@ -84,6 +85,19 @@ pub spec fn has_right_parts(node: Node, parts: [Value]) -> Bool {
 
 pub spec fn is_child(node: Node, part: Value) -> Bool {
   node.children.any(child => child == part.node)
+}
+
+// A map's parts are its entries, and an entry's first part is its key.
+pub spec fn has_distinct_keys(nodes: [Node], value: Value) -> Bool {
+  kind_of(nodes, value) is not :map or every i in 0..value.parts.size {
+    every j in 0..i {
+      if value.parts[i].parts.first() is some(a) and value.parts[j].parts.first() is some(b) {
+        not are_same_key(kind_of(nodes, a), a, b)
+      } else {
+        true
+      }
+    }
+  }
 }
 
 pub spec fn are_same_key(kind: Kind, a: Value, b: Value) -> Bool {

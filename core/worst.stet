@@ -33,11 +33,12 @@ pub fn worst_record(table: [Worst?]) -> Worst {
   table[0] else panic("Schema.new refuses a schema that has no valid record")
 }
 
-pub fn size_bound(schema: Schema, model: CostModel) -> Bound {
+pub fn size_bound(take stated: Schema, model: CostModel) -> Bound {
   claim every record: Value {
-    if schema.accepts(record) { result.covers(schema.size_of(record, model)) }
+    if (old stated).accepts(record) { result.covers((old stated).size_of(record, model)) }
   }
 
+  schema = stated.capped()
   table = worst_cases(schema, model)
   proof records_are_covered(schema, model, table)
   worst_record(table).size

@@ -1,9 +1,10 @@
 import recordsize { Reason, Schema }
 import ../costs
 import ../shapes {
-  Definition, Nesting, Shape, bytes, define, field, list, map, named, nesting, null, optional,
-  record, text,
+  Definition, Nesting, Shape, bytes, define, field, integer, list, map, named, nesting, null,
+  optional, record, text,
 }
+import ./keys
 import ./samples { Sample }
 
 fn causes_of(definitions: [Definition], nestings: [Nesting] = []) -> List<Text> {
@@ -44,6 +45,13 @@ test "a missing limit that no record can reach isn't blamed" {
   expect causes_of(types, [nesting(["T"], 1)]) == ["T.note has no maximum length"]
 }
 
+test "a map's count is only blamed if its keys don't run out" {
+  expect causes_of([define("T", map(integer(0, 9), text(100)))]) == []
+  expect causes_of([define("T", map(integer(0, 9), text()))]) == ["T[] has no maximum length"]
+  expect causes_of([define("T", map(each(integer(), text(20)), null()))])
+    == ["T has no maximum count"]
+}
+
 test "an endless list is blamed even if its items are free" {
   free = costs.CostModel { ..costs.cbor(), null: 0 }
   report = recordsize.analyze(Schema.new([define("T", list(null()))]), free)
@@ -73,7 +81,8 @@ fn Search.uses(edit self, shape: Shape, path: Str, around: [Text]) -> Int? {
     }
     :map(key, item, limit) => {
       _ = @uses(item, "{path}[]", around) else return 0
-      max(try @uses(key, "{path}[key]", around), try @uses(:list(item, limit), path, around))
+      most = limit else keys.possible_keys(key)
+      max(try @uses(key, "{path}[key]", around), try @uses(:list(item, most), path, around))
     }
     :record(fields) => {
       var most = 0

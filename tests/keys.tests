@@ -1,4 +1,4 @@
-// A slow model of a map's keys, which lists them one by one.
+// A slow model of a map's keys, which lists them one by one, or counts them length by length.
 
 import ../core/keys
 import ../shapes { Alphabet, Shape, TextRule, Unit, integer, text }
@@ -46,6 +46,44 @@ fn first_letters(alphabet: Alphabet, wanted: Int) -> List<Char> {
   letters
 }
 
+// How many keys there are, or none if that's more than the largest Int.
+pub fn possible_keys(shape: Shape) -> Int? {
+  if shape is :integer(low, high) { return Int.of(high - low + 1) }
+  :text(rule, some(limit)) = shape else return none
+
+  // `exactly[n]` is the number of texts whose length is n.
+  var exactly: List<i128> = [1]
+  for length in 1..=limit {
+    var count = i128(0)
+    for at, letters in letters_by_size(rule.alphabet) {
+      rest = length - if rule.unit is :characters { 1 } else { at + 1 }
+      if rest >= 0 { count += exactly[rest] * letters }
+    }
+
+    exactly.push(count)
+    if exactly.sum() > Int.max_value() { return none }
+  }
+
+  Int(exactly.sum())
+}
+
+// How many letters have each size in UTF-8.
+fn letters_by_size(alphabet: Alphabet) -> List<Int> {
+  ascii = first_letters(alphabet, 128).count(letter => Int(letter) < 0x80)
+  surrogates = 0xe000 - 0xd800
+  match alphabet {
+    :unicode | :printable => [
+      ascii,
+      0x800 - 0x80,
+      0x1_0000 - 0x800 - surrogates,
+      0x11_0000 - 0x1_0000,
+    ]
+    else => [1, 2, 3, 4].map(
+      size => first_letters(alphabet, 128).count(letter => letter.utf8_size() == size)
+    )
+  }
+}
+
 fn counted(shape: Shape) -> Int? {
   match shape {
     :integer(low, high) => keys.key_count(:integer(low, high), none)
@@ -74,6 +112,7 @@ test "keys are counted as they're listed" {
     listed = first_keys(key, most)
     expect Set.of(listed.map(found => "{found}")).size == listed.size
     expect listed.size == min(counted(key) else most, most)
+    expect counted(key) == possible_keys(key)
     if listed.size == most { break }
   }
 }

@@ -4,6 +4,7 @@ import recordsize
 import ../costs { CostModel, Frame }
 import ../shapes { Alphabet, Shape, TextRule }
 import ./encoders { Format, Value }
+import ./keys
 import ./samples { Sample }
 
 fn model_of(format: Format) -> CostModel {
@@ -39,8 +40,10 @@ fn packed_model() -> CostModel {
 
 type Goal = largest(Format) | deepest
 
-// `stand_in` is used wherever a limit is missing.
-data Search { sample: Sample, goal: Goal, stand_in: Size }
+// `stand_in` is used wherever a limit is missing. A map always has different keys, and only as many
+// entries as those allow. With `pads_keys`, each is then swapped for the largest one, which is how
+// the bound counts them.
+data Search { sample: Sample, goal: Goal, stand_in: Size, pads_keys: Bool = false }
 
 fn Search.best(self, candidates: [Value]) -> Value? {
   candidates.max_by(value => match @goal {
@@ -61,12 +64,12 @@ fn Search.value(self, shape: Shape, around: [Text]) -> Value? {
     :text(rule, limit) => @best(full_texts(rule, limit else @stand_in))
     :bytes(limit) => Value.bytes(List.filled(limit else @stand_in, u8(0)))
     :optional(inner) => @best([:optional(:null), :optional(@value(inner, around) else Value.null)])
-    :list(item, limit) => Value.list(@items(item, limit, around))
-    :map(key, item, limit) => {
-      longest_key = try @value(key, around)
-      Value.map(@items(item, limit, around).map(value => (longest_key, value)))
-    }
+    :list(item, limit) => Value.list(@items(item, limit else @stand_in, around))
+    :map(key, item, limit) => Value.map(@entries(key, item, limit, around))
     :record(fields) => {
+      // Otherwise an early field could be built in vain, and be too large for that.
+      if not @sample.has_value(shape, around) { return none }
+
       var filled = List<(Text, Value)>()
       for field in fields { filled.push((field.name, try @value(field.shape, around))) }
       Value.record(filled)
@@ -85,22 +88,32 @@ fn Search.value(self, shape: Shape, around: [Text]) -> Value? {
       @best(choices)
     }
     :named(name) => {
-      if @sample.is_too_deep(around, name) or @is_going_in_circles(around, name) { return none }
+      if @sample.is_too_deep(around, name) or @sample.is_going_in_circles(around, name) {
+        return none
+      }
+
       @value(@sample.shape_of(name), around + [name])
     }
   }
 }
 
-fn Search.items(self, item: Shape, limit: Int?, around: [Text]) -> List<Value> {
-  count = limit else @stand_in
+fn Search.items(self, item: Shape, count: Int, around: [Text]) -> List<Value> {
   if count > 0 and @value(item, around) is some(value) { List.filled(count, value) } else { [] }
 }
 
-// Whether a type is inside itself again without having used up a level of any limit. A bounded
-// record never is, since it could go on doing so.
-fn Search.is_going_in_circles(self, around: [Text], name: Str) -> Bool {
-  start = around.find_last_where(outer => outer == name) else return false
-  not @sample.nestings.any(limit => around[start..].any(outer => limit.types.has(outer)))
+fn Search.entries(
+  self,
+  key: Shape,
+  item: Shape,
+  limit: Int?,
+  around: [Text],
+) -> List<(Value, Value)> {
+  if limit == 0 { return [] }
+
+  value = @value(item, around) else return []
+  largest = @value(key, around) else panic("a key has a value")
+  found = keys.first_keys(key, limit else (keys.possible_keys(key) else @stand_in))
+  found.map(real => (if @pads_keys { largest } else { real }, value))
 }
 
 // Texts that fill a length, each with one awkward character.
@@ -151,8 +164,10 @@ test "a bound is exactly the size and depth of the worst record" (seed: u64) {
 
       // If a missing limit had mattered, these two would differ.
       for stand_in in [1, 2] {
-        largest = Search { sample, goal: :largest(format), stand_in }.record()
-        size = format.encode(largest).size
+        search = Search { sample, goal: :largest(format), stand_in }
+        expect not report.fits(format.encode(search.record()).size - 1)
+
+        size = format.encode(Search { ..search, pads_keys: true }.record()).size
         if format is :ascii_json and sample.definitions.any(named => has_spare_bytes(named.shape)) {
           expect not report.fits(size - 1)
         } else {

@@ -1,7 +1,9 @@
 import random
 import recordsize { Need, Schema, need }
 import ../costs { CostModel, Whole }
-import ../shapes { bytes, case, define, field, list, named, nesting, null, record, text, variant }
+import ../shapes {
+  bytes, case, define, field, integer, list, map, named, nesting, null, record, text, variant,
+}
 import ./samples
 
 // In CBOR this takes 7 bytes, and then each field's length and its head.
@@ -48,6 +50,18 @@ test "limits that don't matter are left alone" {
   choice = variant([case("a", bytes(500)), case("b", bytes(90)), case("c", list(text(), 0))])
   expect proposed(Schema.new([define("T", choice), define("Spare", text())]), 100)
     == "T.a: 500 -> 95"
+}
+
+test "a map that runs out of keys only gets a count if the budget needs one" {
+  digits = Schema.new([define("T", map(integer(0, 9), bytes(20)))])
+  expect proposed(digits, 221) == ""
+  expect proposed(digits, 121, [need("T", 10)]) == "T[]: 20 -> 10"
+  expect proposed(digits, 121, [need("T[]", 20)]) == "T: no limit -> 5"
+}
+
+test "a list that's emptied needs no limits inside it" {
+  texts = Schema.new([define("T", list(text()))])
+  expect proposed(texts, 1, [need("T", 0)]) == "T: no limit -> 0"
 }
 
 test "recursion needs a nesting limit, unless it may be emptied" {
@@ -115,11 +129,8 @@ test "a proposal fits, keeps the needs and wastes nothing, or else none could" (
       expect needs.all(stated => stated.path != change.path or stated.minimum <= change.to)
       by_hand = with_limit(by_hand, change.path, change.to)
 
-      // A missing limit stops at the budget, which only happens inside a list that was emptied.
-      if change.from is not none or change.to < budget {
-        looser = with_limit(proposal.schema, change.path, change.to + 1)
-        expect not recordsize.analyze(looser, model).fits(budget)
-      }
+      looser = with_limit(proposal.schema, change.path, change.to + 1)
+      expect not recordsize.analyze(looser, model).fits(budget)
     }
 
     expect by_hand.limits() == proposal.schema.limits()

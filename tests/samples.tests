@@ -44,6 +44,7 @@ const alphabets: List<Alphabet> = [
   :printable_ascii,
   :only("a€"),
   :only("a\""),
+  :only("aa"),
 ]
 
 // Returns a batch of schemas that each have a valid record.
@@ -76,6 +77,25 @@ pub fn Sample.is_too_deep(self, around: [Text], name: Str) -> Bool {
   )
 }
 
+// Whether a type is inside itself again without having used up a level of any limit. A bounded
+// record never is, since it could go on doing so, and the smallest record has no need to be.
+pub fn Sample.is_going_in_circles(self, around: [Text], name: Str) -> Bool {
+  start = around.find_last_where(outer => outer == name) else return false
+  not @nestings.any(limit => around[start..].any(outer => limit.types.has(outer)))
+}
+
+// Whether a shape has a valid value that doesn't go in circles, inside values of these types.
+pub fn Sample.has_value(self, shape: Shape, around: [Text]) -> Bool {
+  match shape {
+    :record(fields) => fields.all(field => @has_value(field.shape, around))
+    :variant(cases) => cases.any(case => @has_value(case.payload else Shape.null, around))
+    :named(name) => not @is_too_deep(around, name)
+      and not @is_going_in_circles(around, name)
+      and @has_value(@shape_of(name), around + [name])
+    else => true
+  }
+}
+
 fn pick<T: Copy>(edit rng: random.Rng, choices: [T]) -> T { choices[rng.below(choices.size)] }
 
 fn draw_nesting(edit rng: random.Rng) -> Nesting {
@@ -93,6 +113,17 @@ fn draw_integer(edit rng: random.Rng) -> Shape {
 
 fn draw_text(edit rng: random.Rng) -> Shape {
   shapes.text(draw_limit(edit rng, lengths), pick(edit rng, Unit.all), pick(edit rng, alphabets))
+}
+
+// Half of these have so few values that a map may run out of them.
+fn draw_key(edit rng: random.Rng) -> Shape {
+  low = pick(edit rng, integers)
+  match rng.below(4) {
+    0 => draw_text(edit rng)
+    1 => draw_integer(edit rng)
+    2 => shapes.text(rng.below(4), pick(edit rng, Unit.all), pick(edit rng, alphabets))
+    else => shapes.integer(low, low + pick(edit rng, [0, 1, 2, 14, 15, 23]))
+  }
 }
 
 fn draw_shape(edit rng: random.Rng, depth: Int) -> Shape {
@@ -114,8 +145,8 @@ fn draw_container(edit rng: random.Rng, depth: Int) -> Shape {
     0 => shapes.optional(draw_shape(edit rng, depth - 1))
     1 => shapes.list(draw_shape(edit rng, depth - 1), count)
     2 => {
-      key = if rng.below(2) == 0 { draw_text(edit rng) } else { draw_integer(edit rng) }
-      shapes.map(key, draw_shape(edit rng, depth - 1), count)
+      key = draw_key(edit rng)
+      shapes.map(key, draw_shape(edit rng, depth - 1), if rng.below(4) == 0 { none } else { count })
     }
     3 => shapes.variant(names.map(name => {
       if rng.below(3) == 0 { case(name) } else { case(name, draw_shape(edit rng, depth - 1)) }

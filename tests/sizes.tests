@@ -38,6 +38,17 @@ test "a limit counts in full, however large it is" {
     == :at_most(1 + `"-9223372036854775808":null,`.size * count)
 }
 
+test "a map has no more entries than it has keys" {
+  limit = each(some(3), some(1000), none)
+  expect worst(map(integer(7, 9), null(), limit)) == like(`{"7":null,"8":null,"9":null}`, 1)
+  expect worst(map(text(0), null(), limit)) == like(`{"":null}`, 1)
+
+  // The empty key is counted at the size of the others.
+  expect worst(map(text(1, alphabet: :only("ab")), null(), limit))
+    == like(`{"?":null,"a":null,"b":null}`, 1)
+  expect worst(map(integer(1, Int.max_value()), null())).0 == :overflow
+}
+
 test "the largest case and the deepest one may differ" {
   choice = variant([case("a_very_long_name"), case("x", list(null(), 1))])
   expect worst(choice) == like(`"a_very_long_name"`, 2)

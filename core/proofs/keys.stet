@@ -1,26 +1,51 @@
 part of keys
 
-// There are never more different keys than `key_count` says.
-pub proof fn keys_are_counted(kind: Kind, limit: Whole?, keys: [Value]) {
+// Capping each node's limit at its capacity rules out no valid value.
+pub proof fn value_is_within_capacity(
+  nodes: [Node],
+  limits: [Whole?],
+  capacities: [Whole?],
+  value: Value,
+) {
+  require capacities.size == limits.size, is_valid(nodes, limits, value)
+  require every at, capacity in capacities { is_capacity(nodes, limits, at, capacity) }
+  claim is_valid(nodes, capacities, value)
+
+  prove every part in value.parts { is_valid(nodes, capacities, part) } by {
+    value_is_within_capacity(nodes, limits, capacities, part)
+  }
+
+  if key_of(nodes, nodes[value.node]) is some(key) {
+    prove every entry in value.parts {
+      entry.parts.size == 2
+        and entry.parts[0].node == key
+        and is_valid(nodes, limits, entry.parts[0])
+    } by {
+      prove is_valid(nodes, limits, entry)
+    }
+
+    keys_are_counted(
+      nodes[key].kind,
+      limits[key],
+      value.parts.map(entry => entry.parts.first() else entry),
+    )
+  }
+}
+
+proof fn keys_are_counted(kind: Kind, limit: Whole?, keys: [Value]) {
   require every key in keys { is_of_kind(kind, key) and is_within_limit(kind, limit, key) }
   require every i in 0..keys.size {
     every j in 0..i { not are_same_key(kind, keys[i], keys[j]) }
   }
 
-  claim if key_count(kind, limit) is some(count) { keys.size <= count }
+  claim if exact_key_count(kind, limit) is some(count) { keys.size <= count }
 
   if kind is :integer(low, high) and low <= high {
     pigeonhole_in_range(keys, key => key.number, low, high + 1)
   }
 
   if kind is :text(rule) and limit is some(length) {
-    texts_are_counted(
-      rule,
-      letters_by_length(rule),
-      length,
-      keys.map(key => key.characters),
-      codes_of(rule.alphabet),
-    )
+    texts_are_counted(rule, length, keys.map(key => key.characters), codes_of(rule.alphabet))
   }
 }
 
@@ -81,16 +106,35 @@ spec fn count_of_length(rule: TextRule, codes: [Int], length: Int) -> Int {
   }
 }
 
-spec fn texts_within(letters: Letters, length: Int) -> Int {
+spec fn letter_count(rule: TextRule, length: Int) -> Int {
+  claim result >= 0
+
+  count_of_length(rule, codes_of(rule.alphabet), length)
+}
+
+spec fn texts_within(rule: TextRule, length: Int) -> Int {
   decreases length + 4
   claim result >= 0
 
   if length < 0 { return 0 }
   1
-    + letters[0] * texts_within(letters, length - 1)
-    + letters[1] * texts_within(letters, length - 2)
-    + letters[2] * texts_within(letters, length - 3)
-    + letters[3] * texts_within(letters, length - 4)
+    + letter_count(rule, 1) * texts_within(rule, length - 1)
+    + letter_count(rule, 2) * texts_within(rule, length - 2)
+    + letter_count(rule, 3) * texts_within(rule, length - 3)
+    + letter_count(rule, 4) * texts_within(rule, length - 4)
+}
+
+proof fn longer_has_more(rule: TextRule, shorter: Int, longer: Int) {
+  require shorter <= longer
+  decreases longer + 4
+  claim texts_within(rule, shorter) <= texts_within(rule, longer)
+
+  if shorter >= 0 {
+    longer_has_more(rule, shorter - 1, longer - 1)
+    longer_has_more(rule, shorter - 2, longer - 2)
+    longer_has_more(rule, shorter - 3, longer - 3)
+    longer_has_more(rule, shorter - 4, longer - 4)
+  }
 }
 
 spec fn is_text(rule: TextRule, length: Int, text: [Char]) -> Bool {
@@ -102,17 +146,7 @@ spec fn starts_with(text: [Char], code: Int) -> Bool { text.size > 0 and Int(tex
 
 // Counts different texts whose first letters are among `firsts`, by taking away those that start
 // with one of them. Without that letter, they're different texts of a shorter length.
-proof fn texts_are_counted(
-  rule: TextRule,
-  letters: Letters,
-  length: Int,
-  texts: [List<Char>],
-  firsts: [Int],
-) {
-  require every at, count in letters {
-    count == count_of_length(rule, codes_of(rule.alphabet), at + 1)
-  }
-
+proof fn texts_are_counted(rule: TextRule, length: Int, texts: [List<Char>], firsts: [Int]) {
   require length >= 0, texts.all_distinct(text => text)
   require every text in texts {
     is_text(rule, length, text) and (text.size == 0 or firsts.has(Int(text[0])))
@@ -121,14 +155,14 @@ proof fn texts_are_counted(
   decreases (length, firsts.size)
   claim texts.size
     <= 1
-      + count_of_length(rule, firsts, 1) * texts_within(letters, length - 1)
-      + count_of_length(rule, firsts, 2) * texts_within(letters, length - 2)
-      + count_of_length(rule, firsts, 3) * texts_within(letters, length - 3)
-      + count_of_length(rule, firsts, 4) * texts_within(letters, length - 4)
+      + count_of_length(rule, firsts, 1) * texts_within(rule, length - 1)
+      + count_of_length(rule, firsts, 2) * texts_within(rule, length - 2)
+      + count_of_length(rule, firsts, 3) * texts_within(rule, length - 3)
+      + count_of_length(rule, firsts, 4) * texts_within(rule, length - 4)
 
   if firsts.last() is some(code) {
     others = texts.filter(text => not starts_with(text, code))
-    texts_are_counted(rule, letters, length, others, firsts[..firsts.size - 1])
+    texts_are_counted(rule, length, others, firsts[..firsts.size - 1])
 
     left = length - if rule.unit is :characters { 1 } else { size_of_code(code) }
     starting = texts.filter(text => starts_with(text, code))
@@ -136,10 +170,10 @@ proof fn texts_are_counted(
     rests = starting.map(text => rest_of(text))
     rests_are_texts(rule, length, left, starting, code)
     if left >= 0 {
-      texts_are_counted(rule, letters, left, rests, codes_of(rule.alphabet))
+      texts_are_counted(rule, left, rests, codes_of(rule.alphabet))
     }
 
-    prove starting.size <= texts_within(letters, left)
+    prove starting.size <= texts_within(rule, left)
   } else {
     prove if texts.size > 1 { texts[0] == texts[1] }
   }
@@ -172,12 +206,17 @@ proof fn rests_are_texts(rule: TextRule, length: Int, left: Int, texts: [List<Ch
   }
 }
 
-proof fn one_letter_is_counted(letters: Letters, at: Int, length: Int) {
-  require 0 <= at < 4, letters[at] == 1, letters[0] + letters[1] + letters[2] + letters[3] == 1
+proof fn one_letter_is_counted(rule: TextRule, at: Int, length: Int) {
+  require 0 <= at < 4, letter_count(rule, at + 1) == 1
+  require letter_count(rule, 1)
+      + letter_count(rule, 2)
+      + letter_count(rule, 3)
+      + letter_count(rule, 4)
+    == 1
   require length >= 0
   decreases length
-  claim texts_within(letters, length) == length / (at + 1) + 1
+  claim texts_within(rule, length) == length / (at + 1) + 1
 
-  if length > at { one_letter_is_counted(letters, at, length - at - 1) }
-  prove texts_within(letters, length) == length / (at + 1) + 1 by { cases at }
+  if length > at { one_letter_is_counted(rule, at, length - at - 1) }
+  prove texts_within(rule, length) == length / (at + 1) + 1 by { cases at }
 }
