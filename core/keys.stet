@@ -56,6 +56,24 @@ pub fn key_count(kind: Kind, limit: Whole?) -> Whole? {
   }
 }
 
+// The shortest length that has room for this many different texts, or else the largest Int.
+pub fn shortest_length(rule: TextRule, wanted: Whole) -> Whole {
+  claim is_shortest(rule, wanted, result)
+
+  var low: Whole = 0, high: Whole = Int.max_value()
+  while low < high {
+    middle = low + (high - low) / 2
+    if (text_count(rule, middle) else wanted) >= wanted { high = middle } else { low = middle + 1 }
+  }
+
+  low
+}
+
+pub spec fn is_shortest(rule: TextRule, wanted: Int, length: Int) -> Bool {
+  (texts_within(rule, length) >= wanted or length == Int.max_value())
+    and (length == 0 or texts_within(rule, length - 1) < wanted)
+}
+
 // How many characters take 1, 2, 3 and 4 units of a text's length.
 type Letters = [Size; 4]
 

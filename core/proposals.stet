@@ -4,10 +4,13 @@
 // that's below it. A limit stops at its old value, or where one more would break the budget, and
 // the others go on. So the largest limits are cut first, and none could be raised on its own.
 
+part proofs/proposals
+
 import ../costs { CostModel }
 import ./bounds { Bound, Whole }
 import ./causes { Cause, causes_in }
-import ./outlines { Node }
+import ./keys
+import ./outlines { Node, key_of }
 import ./schemas { Schema }
 import ./values { Value, is_limited_at }
 import ./worst
@@ -58,12 +61,17 @@ pub fn propose(schema: Schema, model: CostModel, budget: Whole, needs: [Need]) -
 
   for need in needs { check_need(schema, need) }
 
-  search = Search { schema, model, budget, ranges: ranges_for(schema, budget, needs) }
+  all_needs = needs + key_needs(schema, needs)
+  search = Search { schema, model, budget, ranges: ranges_for(schema, budget, all_needs) }
   var levels = List.filled(search.ranges.size, Whole(0))
   if not search.fits(levels) { fail why_not(search.schema_at(levels), model) }
 
   search.raise_all(edit levels)
   tightened = search.without_idle_limits(search.schema_at(levels))
+  prove every need in needs { meets(tightened, need) } by {
+    need_is_met(schema, tightened, all_needs, need)
+  }
+
   Proposal { changes: changes_between(schema, tightened), schema: tightened }
 }
 
@@ -73,14 +81,47 @@ fn check_need(schema: Schema, need: Need) fails Refusal {
   var is_known = false
   for at, node in schema.layout.nodes {
     if not node.has_limit_at(need.path) { continue }
-    if schema.node_limits[at] is some(limit) and limit < need.minimum {
-      fail :need_above_limit(need.path, limit)
+    if most_allowed(schema, at) is some(most) and most < need.minimum {
+      fail :need_above_limit(need.path, most)
     }
 
     is_known = true
   }
 
   if not is_known { fail :unknown_path(need.path) }
+}
+
+// A node's limit, or for a map, the number of keys that it could be given if that's fewer.
+fn most_allowed(schema: Schema, at: Size) -> Whole? {
+  require at < schema.node_limits.size
+  claim every count: Whole { allows(schema, at, count) == (count <= (result else count)) }
+
+  (nodes, limits) = (schema.layout.nodes[..], schema.node_limits[..])
+  key = key_of(nodes, nodes[at]) else return limits[at]
+  count = keys.key_count(nodes[key].kind, limits[key] else Int.max_value()) else return limits[at]
+  min(limits[at] else count, count)
+}
+
+// A need for a map's entries is also a need for keys that are long enough to tell them apart.
+fn key_needs(schema: Schema, needs: [Need]) -> List<Need> {
+  claim every need in needs { has_key_needs(schema.layout.nodes, need, result) }
+
+  nodes = schema.layout.nodes
+  var implied = List<Need>()
+  for need in needs {
+    for node in nodes {
+      if not node.has_limit_at(need.path) { continue }
+
+      key = nodes[key_of(nodes, node) else continue]
+      :text(rule) = key.kind else continue
+
+      // A need of 0 would let the keys be emptied, which only the user may allow.
+      length = keys.shortest_length(rule, need.minimum)
+      if length > 0 { implied.push(Need { path: key.path, minimum: length }) }
+    }
+  }
+
+  implied
 }
 
 // Explains why a schema whose limits are all at their minimums doesn't fit.
@@ -294,12 +335,19 @@ spec fn is_change_at(change: Change, before: Schema, after: Schema, at: Int) -> 
 pub spec fn meets(schema: Schema, need: Need) -> Bool {
   (any node in schema.layout.nodes { is_about(need, node) })
     and every at, node in schema.layout.nodes {
-      if is_about(need, node) and schema.node_limits[at] is some(limit) {
-        limit >= need.minimum
-      } else {
-        true
-      }
+      not is_about(need, node) or allows(schema, at, need.minimum)
     }
+}
+
+// A node's limit is at least `count`, and if it's a map, it has that many different keys too. No
+// key is longer than the largest Int.
+spec fn allows(schema: Schema, at: Int, count: Int) -> Bool {
+  if not 0 <= at < schema.node_limits.size { return false }
+  if schema.node_limits[at] is some(limit) and limit < count { return false }
+
+  key = key_of(schema.layout.nodes, schema.layout.nodes[at]) else return true
+  longest = schema.node_limits[key] else Int.max_value()
+  (keys.exact_key_count(schema.layout.nodes[key].kind, longest) else count) >= count
 }
 
 spec fn is_about(need: Need, node: Node) -> Bool { is_limited_at(node, need.path) }

@@ -1,10 +1,12 @@
 import random
-import recordsize { Need, Schema, need }
+import recordsize { Need, Refusal, Schema, need }
 import ../costs { CostModel, Whole }
 import ../shapes {
-  bytes, case, define, field, integer, list, map, named, nesting, null, record, text, variant,
+  Shape, bytes, case, define, field, integer, list, map, named, nesting, null, record, text,
+  variant,
 }
-import ./samples
+import ./keys
+import ./samples { Sample }
 
 // In CBOR this takes 7 bytes, and then each field's length and its head.
 fn three_fields() -> Schema {
@@ -59,6 +61,28 @@ test "a map that runs out of keys only gets a count if the budget needs one" {
   expect proposed(digits, 121, [need("T[]", 20)]) == "T: no limit -> 5"
 }
 
+test "a need for entries keeps a map's keys long enough to tell them apart" {
+  // There are 15 keys of up to three letters, and 31 of up to four.
+  pairs = Schema.new([define("T", map(text(10, alphabet: :only("ab")), null(), 16))])
+  expect proposed(pairs, 97, [need("T", 16)]) == "T[key]: 10 -> 4"
+  expect proposed(pairs, 96, [need("T", 15)]) == "T: 16 -> 15, T[key]: 10 -> 4"
+  expect proposed(pairs, 76, [need("T", 15)]) == "T[key]: 10 -> 3"
+  expect proposed(pairs, 96, [need("T", 16), need("T[key]", 0)])
+    == "with every limit at its minimum, a record can still take 97 bytes"
+}
+
+test "a need for one entry doesn't let its key be emptied" {
+  single = Schema.new([define("T", map(text(10, :utf8_bytes), null(), 1))])
+  expect proposed(single, 3, [need("T", 1)])
+    == "with every limit at its minimum, a record can still take 4 bytes"
+}
+
+test "a map can't be needed to have more entries than it has keys" {
+  digits = Schema.new([define("T", map(integer(0, 9), null(), each(some(20), none)))])
+  expect proposed(digits, 1000, [need("T", each(11, 21))])
+    == "T needs more than the 10 that the schema allows"
+}
+
 test "a list that's emptied needs no limits inside it" {
   texts = Schema.new([define("T", list(text()))])
   expect proposed(texts, 1, [need("T", 0)]) == "T: no limit -> 0"
@@ -87,52 +111,114 @@ test "a list of free items is limited to the budget" {
   expect proposal.changes.map(change => change.to) == [100]
 }
 
+// The rest is a slow model. It works on a sample's own shapes, and builds a new schema from them.
+
 fn with_limit(schema: Schema, path: Str, max: Whole?) -> Schema {
   schema.with_limit(path, max) else panic("the path is listed")
 }
 
-fn at_minimums(schema: Schema, needs: [Need]) -> Schema {
-  var smallest = copy schema
-  for limit in schema.limits() {
-    minimum =
-      needs.first_where(stated => stated.path == limit.path)?.minimum else min(1, limit.max else 1)
-    smallest = with_limit(smallest, limit.path, minimum)
+fn needed(needs: [Need], path: Str) -> Int? {
+  needs.filter(stated => stated.path == path).map(stated => stated.minimum).max()
+}
+
+fn minimum(needs: [Need], path: Str, limit: Int?) -> Int {
+  needed(needs, path) else min(1, limit else 1)
+}
+
+fn at_minimum(needs: [Need], shape: Shape, path: Str) -> Shape {
+  least = minimum(needs, path, samples.limit_of(shape))
+  var smallest = samples.with_limit(shape, least)
+  if smallest is :map(:text(rule, declared), item, count) {
+    var length = minimum(needs, "{path}[key]", declared)
+    while not has_keys(:text(rule, length), needed(needs, path) else 0) { length += 1 }
+    return :map(:text(rule, length), item, count)
   }
 
   smallest
 }
 
-fn draw_needs(edit rng: random.Rng, schema: Schema) -> List<Need> {
-  chosen = schema.limits().filter(_ => rng.below(3) == 0)
-  chosen.map(limit => need(limit.path, rng.below((limit.max else 40) + 1)))
+fn has_keys(key: Shape, count: Int) -> Bool { keys.first_keys(key, count).size == count }
+
+// The most that a place can hold, if that's less than `wanted`.
+fn shortfall(shape: Shape, wanted: Int) -> Int? {
+  var most = min(samples.limit_of(shape) else wanted, wanted)
+  if shape is :map(key, _, _) { most = keys.first_keys(key, most).size }
+  if most < wanted { most } else { none }
 }
 
-test "a proposal fits, keeps the needs and wastes nothing, or else none could" (seed: u64) {
+fn expected_refusal(sample: Sample, model: CostModel, budget: Int, needs: [Need]) -> Refusal? {
+  places = sample.places().filter(place => samples.takes_limit(place.shape))
+  for stated in needs {
+    place =
+      places.first_where(place => place.path == stated.path) else return :unknown_path(stated.path)
+    if shortfall(place.shape, stated.minimum) is some(most) {
+      return :need_above_limit(stated.path, most)
+    }
+  }
+
+  var smallest = sample.rewritten((shape, path) => {
+    if path.ends_with("[key]") { shape } else { at_minimum(needs, shape, path) }
+  })
+
+  report = recordsize.analyze(smallest.schema(), model)
+  if report.causes.first() is some(cause) {
+    expect cause.reason is :recursion(_)
+    return :unlimited_recursion(cause)
+  }
+
+  if report.fits(budget) { none } else { :over_budget(report.size) }
+}
+
+// Most of these can be met, and some name a path twice. A few name no limit, or ask for too much.
+fn draw_needs(edit rng: random.Rng, sample: Sample) -> List<Need> {
+  var needs = List<Need>()
+  for place in sample.places() + sample.places() {
+    if rng.below(if samples.takes_limit(place.shape) { 6 } else { 200 }) > 0 { continue }
+
+    wanted = rng.below((samples.limit_of(place.shape) else 40) + 2)
+    most = if rng.below(8) == 0 { none } else { shortfall(place.shape, wanted) }
+    needs.push(need(place.path, most else wanted))
+  }
+
+  needs
+}
+
+test "a proposal fits, keeps the needs and wastes nothing, or is rightly refused" (seed: u64) {
   set_time_limit(120s)
   var rng = random.new(seed)
   for sample in samples.draw(seed, 10) {
     (schema, budget) = (sample.schema(), rng.below(1 << rng.below(14)))
     model = if rng.below(2) == 0 { costs.json() } else { costs.message_pack() }
-    needs = draw_needs(edit rng, schema)
-    proposal = recordsize.propose(schema, model, budget, needs) catch _ {
-      expect not recordsize.analyze(at_minimums(schema, needs), model).fits(budget)
+    needs = draw_needs(edit rng, sample)
+    expected = expected_refusal(sample, model, budget, needs)
+    proposal = recordsize.propose(schema, model, budget, needs) catch refusal {
+      expect refusal == expected
       continue
     }
 
+    expect expected is none
     expect recordsize.analyze(proposal.schema, model).fits(budget)
     if recordsize.analyze(schema, model).fits(budget) { expect proposal.changes == [] }
 
-    var by_hand = copy schema
     for change in proposal.changes {
       expect schema.limits().has(recordsize.Limit { path: change.path, max: change.from })
       expect change.to < (change.from else Int.max_value())
-      expect needs.all(stated => stated.path != change.path or stated.minimum <= change.to)
-      by_hand = with_limit(by_hand, change.path, change.to)
+      expect change.to >= minimum(needs, change.path, change.from)
 
       looser = with_limit(proposal.schema, change.path, change.to + 1)
       expect not recordsize.analyze(looser, model).fits(budget)
     }
 
-    expect by_hand.limits() == proposal.schema.limits()
+    // A designer who makes the changes by hand gets the same schema, with room for every need.
+    by_hand = sample.rewritten((shape, path) => {
+      change = proposal.changes.first_where(change => change.path == path) else return shape
+      samples.with_limit(shape, change.to)
+    })
+
+    expect by_hand.schema().limits() == proposal.schema.limits()
+    expect recordsize.analyze(by_hand.schema(), model) == recordsize.analyze(proposal.schema, model)
+    for place in by_hand.places().filter(place => samples.takes_limit(place.shape)) {
+      expect shortfall(place.shape, needed(needs, place.path) else 0) is none
+    }
   }
 }

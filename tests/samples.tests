@@ -96,6 +96,75 @@ pub fn Sample.has_value(self, shape: Shape, around: [Text]) -> Bool {
   }
 }
 
+// A shape and its path. An optional has the same path as what it holds.
+pub data Place { path: Text, shape: Shape }
+
+pub fn Sample.places(self) -> List<Place> {
+  @definitions.flat_map(definition => places_in(definition.shape, definition.name))
+}
+
+fn places_in(shape: Shape, path: Str) -> List<Place> {
+  inside: List<Place> = match shape {
+    :optional(inner) => places_in(inner, path)
+    :list(item, _) => places_in(item, "{path}[]")
+    :map(key, item, _) => places_in(key, "{path}[key]") + places_in(item, "{path}[]")
+    :record(fields) => fields.flat_map(member => places_in(member.shape, "{path}.{member.name}"))
+    :variant(cases) =>
+      cases.flat_map(choice => places_in(choice.payload else Shape.null, "{path}.{choice.name}"))
+    else => []
+  }
+
+  [Place { path, shape }] + inside
+}
+
+// Puts every shape through `change`, along with its path, innermost first.
+pub fn Sample.rewritten(self, change: fn(Shape, Str) -> Shape) -> Sample {
+  definitions =
+    @definitions.map(named => define(named.name, rewrite(named.shape, named.name, change)))
+  Sample { definitions, nestings: @nestings }
+}
+
+fn rewrite(shape: Shape, path: Str, change: fn(Shape, Str) -> Shape) -> Shape {
+  rebuilt: Shape = match shape {
+    :optional(inner) => :optional(rewrite(inner, path, change))
+    :list(item, limit) => :list(rewrite(item, "{path}[]", change), limit)
+    :map(key, item, limit) => {
+      :map(rewrite(key, "{path}[key]", change), rewrite(item, "{path}[]", change), limit)
+    }
+    :record(fields) => :record(fields.map(member => {
+      field(member.name, rewrite(member.shape, "{path}.{member.name}", change))
+    }))
+    :variant(cases) => :variant(cases.map(choice => {
+      case(choice.name, choice.payload.map(inner => rewrite(inner, "{path}.{choice.name}", change)))
+    }))
+    else => shape
+  }
+
+  change(rebuilt, path)
+}
+
+pub fn takes_limit(shape: Shape) -> Bool {
+  shape is :text(_, _) | :bytes(_) | :list(_, _) | :map(_, _, _)
+}
+
+pub fn limit_of(shape: Shape) -> Int? {
+  match shape {
+    :text(_, limit) | :bytes(limit) | :list(_, limit) | :map(_, _, limit) => limit
+    else => none
+  }
+}
+
+// A shape that takes no limit is left as it is.
+pub fn with_limit(shape: Shape, limit: Int?) -> Shape {
+  match shape {
+    :text(rule, _) => :text(rule, limit)
+    :bytes(_) => :bytes(limit)
+    :list(item, _) => :list(item, limit)
+    :map(key, item, _) => :map(key, item, limit)
+    else => shape
+  }
+}
+
 fn pick<T: Copy>(edit rng: random.Rng, choices: [T]) -> T { choices[rng.below(choices.size)] }
 
 fn draw_nesting(edit rng: random.Rng) -> Nesting {

@@ -124,7 +124,7 @@ spec fn texts_within(rule: TextRule, length: Int) -> Int {
     + letter_count(rule, 4) * texts_within(rule, length - 4)
 }
 
-proof fn longer_has_more(rule: TextRule, shorter: Int, longer: Int) {
+pub proof fn longer_has_more(rule: TextRule, shorter: Int, longer: Int) {
   require shorter <= longer
   decreases longer + 4
   claim texts_within(rule, shorter) <= texts_within(rule, longer)

@@ -1,0 +1,55 @@
+part of proposals
+
+// If a need is for a map whose keys are texts, `implied` asks for the length that those need.
+spec fn has_key_needs(nodes: [Node], need: Need, implied: [Need]) -> Bool {
+  every node in nodes {
+    if is_about(need, node)
+        and key_of(nodes, node) is some(key)
+        and nodes[key].kind is :text(rule) {
+      keys.is_shortest(rule, need.minimum, 0) or any other in implied {
+        other.path == nodes[key].path and keys.is_shortest(rule, need.minimum, other.minimum)
+      }
+    } else {
+      true
+    }
+  }
+}
+
+// No limit that was at least a need's minimum has gone below it.
+spec fn keeps_minimums(before: Schema, after: Schema, needs: [Need]) -> Bool {
+  identical(after.layout, before.layout) and every need in needs {
+    every at, node in before.layout.nodes {
+      if is_about(need, node) and (before.node_limits[at] else need.minimum) >= need.minimum {
+        (after.node_limits[at] else need.minimum) >= need.minimum
+      } else {
+        true
+      }
+    }
+  }
+}
+
+proof fn need_is_met(before: Schema, after: Schema, needs: [Need], need: Need) {
+  require needs.has(need), meets(before, need), has_key_needs(before.layout.nodes, need, needs)
+  require keeps_minimums(before, after, needs)
+  claim meets(after, need)
+
+  nodes = before.layout.nodes
+  prove every at, node in nodes {
+    if is_about(need, node) { allows(after, at, need.minimum) }
+  } by {
+    prove allows(before, at, need.minimum)
+    if key_of(nodes, node) is some(key) and nodes[key].kind is :text(rule) {
+      was = before.node_limits[key] else Int.max_value()
+      now = after.node_limits[key] else Int.max_value()
+      keys.longer_has_more(rule, 0, now)
+      if needs.first_where(
+        other => other.path == nodes[key].path
+          and keys.is_shortest(rule, need.minimum, other.minimum)
+      ) is some(other) {
+        if was < other.minimum { keys.longer_has_more(rule, was, other.minimum - 1) }
+        prove is_about(other, nodes[key])
+        keys.longer_has_more(rule, other.minimum, now)
+      }
+    }
+  }
+}
