@@ -74,5 +74,15 @@ pub fn propose(schema: Schema, model: CostModel, budget: Whole, needs: [Need] = 
     proposals.are_the_changes(result.changes, schema, result.schema)
   }
 
+  // There's always a proposal if the schema allows the needs, and the minimums fit the budget.
+  claim succeeds
+    == ((every stated in needs { proposals.meets(schema, stated) })
+      and proposals.minimums_fit(schema, model, budget, needs))
+
+  // The budget is only blamed if the minimums don't fit it.
+  claim if fails :over_budget(_) | :unlimited_recursion(_) {
+    not proposals.minimums_fit(schema, model, budget, needs)
+  }
+
   proposals.propose(schema, model, budget, needs)
 }

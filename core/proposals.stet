@@ -11,8 +11,9 @@ import ./bounds { Bound, Whole }
 import ./causes { Cause, causes_in }
 import ./keys
 import ./outlines { Node, key_of }
+import ./reports { report_on }
 import ./schemas { Schema }
-import ./values { Value, is_limited_at }
+import ./values { Value, has_limit, is_limited_at }
 import ./worst
 
 // The least that a path's length or count limit may be.
@@ -59,12 +60,22 @@ pub fn propose(schema: Schema, model: CostModel, budget: Whole, needs: [Need]) -
     every need in needs { meets(result.schema, need) }
   }
 
+  claim succeeds
+    == ((every need in needs { meets(schema, need) })
+      and minimums_fit(schema, model, budget, needs))
+  claim if fails :over_budget(_) | :unlimited_recursion(_) {
+    not minimums_fit(schema, model, budget, needs)
+  }
+
   for need in needs { check_need(schema, need) }
+  if not minimums_fit(schema, model, budget, needs) {
+    fail why_not(at_minimums(schema, needs), model)
+  }
 
   all_needs = needs + key_needs(schema, needs)
   search = Search { schema, model, budget, ranges: ranges_for(schema, budget, all_needs) }
   var levels = List.filled(search.ranges.size, Whole(0))
-  if not search.fits(levels) { fail why_not(search.schema_at(levels), model) }
+  if not search.fits(levels) { panic("the limits that have no range can't change the size") }
 
   search.raise_all(edit levels)
   tightened = search.without_idle_limits(search.schema_at(levels))
@@ -77,6 +88,7 @@ pub fn propose(schema: Schema, model: CostModel, budget: Whole, needs: [Need]) -
 
 fn check_need(schema: Schema, need: Need) fails Refusal {
   claim succeeds == meets(schema, need)
+  claim if fails { fails :unknown_path(_) | :need_above_limit(_, _) }
 
   var is_known = false
   for at, node in schema.layout.nodes {
@@ -105,6 +117,9 @@ fn most_allowed(schema: Schema, at: Size) -> Whole? {
 // A need for a map's entries is also a need for keys that are long enough to tell them apart.
 fn key_needs(schema: Schema, needs: [Need]) -> List<Need> {
   claim every need in needs { has_key_needs(schema.layout.nodes, need, result) }
+  claim every implied in result {
+    is_key_minimum(schema.layout.nodes, needs, implied.path, implied.minimum)
+  }
 
   nodes = schema.layout.nodes
   var implied = List<Need>()
@@ -122,6 +137,34 @@ fn key_needs(schema: Schema, needs: [Need]) -> List<Need> {
   }
 
   implied
+}
+
+// Whether the report on the schema would fit the budget, with every limit at its minimum.
+pub fn minimums_fit(schema: Schema, model: CostModel, budget: Whole, needs: [Need]) -> Bool {
+  claim if report_on(at_minimums(schema, needs), model) returns report {
+    result == report.fits(budget)
+  }
+
+  worst.size_bound(at_minimums(schema, needs), model).is_within(budget)
+}
+
+// Sets each limit as low as the needs let it go.
+fn at_minimums(schema: Schema, needs: [Need]) -> Schema {
+  claim is_tightening(schema, result)
+  claim every at, node in schema.layout.nodes {
+    if has_limit(node.kind) {
+      result.node_limits[at] is some(limit)
+        and is_called_for(schema.layout.nodes, needs, node, limit)
+    }
+  }
+
+  all_needs = needs + key_needs(schema, needs)
+  node_limits = List.filled_by(schema.node_limits.size, at => {
+    (node, limit) = (schema.layout.nodes[at], schema.node_limits[at])
+    if node.kind.takes_limit() { some(floor_for(node, limit, all_needs)) } else { limit }
+  })
+
+  Schema { ..schema, node_limits }
 }
 
 // Explains why a schema whose limits are all at their minimums doesn't fit.
@@ -155,16 +198,24 @@ fn ranges_for(schema: Schema, budget: Whole, needs: [Need]) -> List<Range?> {
 fn range_for(node: Node, limit: Whole?, budget: Whole, needs: [Need]) -> Range {
   claim is_allowed(result, node, limit, needs)
 
-  floor = stated_minimum(node, needs) else default_minimum
+  floor = floor_for(node, limit, needs)
 
   // Unless its items are free, nothing that's longer than the budget can fit it.
-  ceiling = limit else max(budget, floor)
-  Range { floor: min(floor, ceiling), ceiling }
+  Range { floor, ceiling: limit else max(budget, floor) }
+}
+
+fn floor_for(node: Node, limit: Whole?, needs: [Need]) -> Whole {
+  floor = stated_minimum(node, needs) else default_minimum
+  min(floor, limit else floor)
 }
 
 fn stated_minimum(node: Node, needs: [Need]) -> Whole? {
   claim every need in needs {
     if is_about(need, node) { result is some(most) and most >= need.minimum }
+  }
+
+  claim if result is some(most) {
+    any need in needs { is_about(need, node) and most == need.minimum }
   }
 
   needs.filter(need => node.has_limit_at(need.path)).map(need => need.minimum).max()
@@ -348,6 +399,29 @@ spec fn allows(schema: Schema, at: Int, count: Int) -> Bool {
   key = key_of(schema.layout.nodes, schema.layout.nodes[at]) else return true
   longest = schema.node_limits[key] else Int.max_value()
   (keys.exact_key_count(schema.layout.nodes[key].kind, longest) else count) >= count
+}
+
+// Something stops a node's limit from being any lower than this: a need for it, a need for the map
+// whose keys it limits, or if it has no need, the rule that nothing is emptied.
+spec fn is_called_for(nodes: [Node], needs: [Need], node: Node, limit: Int) -> Bool {
+  (any need in needs { is_about(need, node) and limit <= need.minimum })
+    or (any length: Whole {
+      is_key_minimum(nodes, needs, node.path, length) and limit <= length
+    })
+    or (limit <= 1 and not any need in needs { is_about(need, node) })
+}
+
+// The keys at this path have to be this long, for their map to have the entries that it needs.
+spec fn is_key_minimum(nodes: [Node], needs: [Need], path: Str, length: Int) -> Bool {
+  any need in needs {
+    any node in nodes {
+      is_about(need, node)
+        and key_of(nodes, node) is some(key)
+        and nodes[key].path == path
+        and nodes[key].kind is :text(rule)
+        and keys.is_shortest(rule, need.minimum, length)
+    }
+  }
 }
 
 spec fn is_about(need: Need, node: Node) -> Bool { is_limited_at(node, need.path) }

@@ -46,6 +46,8 @@ pub fn report_on(stated: Schema, model: CostModel) -> Report {
     }
   }
 
+  claim result.size == worst.size_bound(stated, model)
+
   schema = stated.capped()
   table = worst.worst_cases(schema, model)
   proof worst.records_are_covered(schema, model, table)
