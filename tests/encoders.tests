@@ -16,6 +16,8 @@ pub type Value =
   | map(List<(Value, Value)>)
   | record(List<(Text, Value)>)
   | case(position: Size, name: Text, payload: Value?)
+  // A value of a named type. No format writes the name.
+  | named(Text, Value)
 
 // `packed` is made up, to try the parts of a cost model that the real formats don't use.
 pub type Format = json | ascii_json | cbor | message_pack | packed
@@ -38,7 +40,7 @@ fn to_json(value: Value) -> Text {
     :integer(number) => "{number}"
     :text(text) => json.encode(text)
     :bytes(bytes) => json.encode(codec.base64(bytes))
-    :optional(inner) => to_json(inner)
+    :optional(inner) | :named(_, inner) => to_json(inner)
     :list(items) => "[" + items.map(item => to_json(item)).join(",") + "]"
     :map(entries) => json_object(entries.map(((key, item)) => {
       (if key is :text(name) { copy name } else { to_json(key) }, item)
@@ -68,7 +70,7 @@ fn tagged(tag: Int, number: i128, size: Int) -> List<u8> {
 // Rewrites a record or a case as the map or the text that CBOR and MessagePack use for it.
 fn with_names(value: Value) -> Value {
   match value {
-    :optional(inner) => inner
+    :optional(inner) | :named(_, inner) => inner
     :record(fields) => :map(fields.map(((name, item)) => (Value.text(name), item)))
     :case(_, name, some(payload)) => :map([(Value.text(name), payload)])
     :case(_, name, none) => :text(name)
@@ -93,7 +95,7 @@ fn to_cbor(value: Value) -> List<u8> {
     :list(items) => cbor_head(4, items.size) + items.flat_map(item => to_cbor(item))
     :map(entries) =>
       cbor_head(5, entries.size) + entries.flat_map(((key, item)) => to_cbor(key) + to_cbor(item))
-    :optional(_) | :record(_) | :case(_, _, _) => to_cbor(with_names(value))
+    :optional(_) | :named(_, _) | :record(_) | :case(_, _, _) => to_cbor(with_names(value))
   }
 }
 
@@ -144,7 +146,7 @@ fn to_message_pack(value: Value) -> List<u8> {
 
       head + entries.flat_map(((key, item)) => to_message_pack(key) + to_message_pack(item))
     }
-    :optional(_) | :record(_) | :case(_, _, _) => to_message_pack(with_names(value))
+    :optional(_) | :named(_, _) | :record(_) | :case(_, _, _) => to_message_pack(with_names(value))
   }
 }
 
@@ -173,6 +175,7 @@ fn to_packed(value: Value) -> List<u8> {
     }
     :case(position, _, some(payload)) => with_size(varint(position) + to_packed(payload))
     :case(position, _, none) => varint(position)
+    :named(_, inner) => to_packed(inner)
   }
 }
 
@@ -190,7 +193,7 @@ test "the binary encoders write their formats' own examples" {
 
 pub fn Value.depth(self) -> Int {
   match self {
-    :optional(inner) => inner.depth()
+    :optional(inner) | :named(_, inner) => inner.depth()
     :list(items) => 1 + (items.map(item => item.depth()).max() else 0)
     :map(entries) => 1 + (entries.map(entry => entry.1.depth()).max() else 0)
     :record(fields) => 1 + (fields.map(field => field.1.depth()).max() else 0)

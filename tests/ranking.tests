@@ -1,9 +1,11 @@
-import recordsize { Bound, Report, Schema }
+import recordsize { Bound, Report, Schema, Share }
 import ../costs
 import ../shapes {
   Definition, Nesting, boolean, bytes, case, define, field, list, named, nesting, null, record,
   text, variant,
 }
+import ./builders { Search, model_of }
+import ./encoders { Format, Value }
 import ./samples
 
 fn report_on(definitions: [Definition], nestings: [Nesting] = []) -> Report {
@@ -62,6 +64,70 @@ test "the shares are in order, and add up to the size" (seed: u64) {
       for share in report.ranking { total = total.plus(share.bytes) }
       expect total == report.size
       expect report.ranking.map(share => share.bytes.rank()).reversed().is_sorted()
+    }
+  }
+}
+
+// The rest is a slow model. It encodes the largest record, and starts with all of its bytes at the
+// root. Then each part takes its own encoded size from the path that holds it.
+type Tally { format: Format, bytes: Map<Text, Int> = Map(), occurrences: Map<Text, Int> = Map() }
+
+fn Tally.size(self, value: Value) -> Int { @format.encode(value).size }
+
+fn Tally.hand_over(edit self, from: Str, to: Str, bytes: Int) {
+  if from == to { return }
+
+  @bytes.get_or_insert(from, 0) -= bytes
+  @bytes.get_or_insert(to, 0) += bytes
+  @occurrences.increment(to)
+}
+
+fn Tally.add_part(edit self, from: Str, to: Str, part: Value) {
+  @hand_over(from, to, @size(part))
+  @split(to, part)
+}
+
+fn Tally.split(edit self, path: Str, value: Value) {
+  match value {
+    :named(name, inner) => @add_part(path, name, inner)
+    :optional(inner) => @split(path, inner)
+    :list(items) => for item in items { @add_part(path, "{path}[]", item) }
+    :map(entries) => for (key, item) in entries {
+      @add_part(path, "{path}[key]", key)
+      @add_part(path, "{path}[]", item)
+    }
+    :record(fields) => for (name, inner) in fields {
+      @hand_over(path, "{path}.{name}", @size(:record([(name, inner)])) - @size(:record([])))
+      @split("{path}.{name}", inner)
+    }
+    :case(_, name, payload) => {
+      @hand_over(path, "{path}.{name}", @size(value))
+      if payload is some(inner) { @split("{path}.{name}", inner) }
+    }
+    else => {}
+  }
+}
+
+fn shares_of(largest: Value, format: Format) -> List<Share> {
+  var tally = Tally { format }
+  tally.split("", largest)
+  spent = tally.bytes.entry_list().filter(entry => entry.value > 0)
+  spent.sorted_by(entry => (-entry.value, entry.key[..])).map(entry => Share {
+    path: entry.key,
+    bytes: :at_most(entry.value),
+    occurrences: :at_most(tally.occurrences[entry.key]),
+  })
+}
+
+test "each share is what the largest record spends on its path" (seed: u64) {
+  set_time_limit(120s)
+  for sample in samples.draw(seed, 10) {
+    for format in [Format.json, Format.cbor, Format.message_pack] {
+      report = recordsize.analyze(sample.schema(), model_of(format))
+      if not report.fits(5000) { continue }
+
+      largest = Search { sample, goal: :largest(format), stand_in: 1, pads_keys: true }.record()
+      expect report.ranking == shares_of(largest, format)
     }
   }
 }
