@@ -1,4 +1,4 @@
-import recordsize { Reason, Schema }
+import recordsize { Cause, Reason, Schema }
 import ../costs
 import ../shapes {
   Definition, Nesting, Shape, bytes, define, field, integer, list, map, named, nesting, null,
@@ -33,6 +33,17 @@ test "a recursion is named where it refers back" {
     == ["Comment.replies[] nests Comment without limit (at Post.top.replies[])"]
 
   expect causes_of([post, comment], [nesting(["Comment"], 4)]) == []
+}
+
+test "a route is the shortest one that a record can take" {
+  root = record([
+    field("far", list(list(named("Note"), 1), 1)),
+    field("never", list(named("Note"), 0)),
+    field("near", list(named("Note"), 1)),
+  ])
+
+  expect causes_of([define("T", root), define("Note", text())])
+    == ["Note has no maximum length (at T.near[])"]
 }
 
 test "a missing limit that no record can reach isn't blamed" {
@@ -116,10 +127,45 @@ fn Search.score(self, path: Str, reason: Reason) -> Int {
   if @suspect == Suspect { path, reason } { 1 } else { 0 }
 }
 
+// Whether a value of this shape can grow without end at the suspect place.
+fn Search.can_grow(edit self, shape: Shape, path: Str, around: [Text]) -> Bool {
+  (@uses(shape, path, around) else 0)
+    >= if @suspect.reason is :recursion(_) { endless_uses } else { 1 }
+}
+
 fn is_responsible(sample: Sample, suspect: Suspect) -> Bool {
   var search = Search { sample, suspect }
-  uses = search.uses_in_type("A", []) else panic("a sample has a record")
-  uses >= if suspect.reason is :recursion(_) { endless_uses } else { 1 }
+  search.can_grow(sample.shape_of("A"), "A", ["A"])
+}
+
+// Whether following the rest of a route leads from this shape to the suspect place, by a way that a
+// valid record can take.
+fn Search.leads_there(edit self, shape: Shape, path: Str, around: [Text], rest: Str) -> Bool {
+  if not @can_grow(shape, path, around) { return false }
+  if rest.is_empty() and path == @suspect.path { return true }
+
+  steps: List<(Text, Shape)> = match shape {
+    :named(name) => return @leads_there(@sample.shape_of(name), name, around + [name], rest)
+    :optional(inner) => [("", inner)]
+    :list(item, _) => [("[]", item)]
+    :map(key, item, _) => [("[key]", key), ("[]", item)]
+    :record(fields) => fields.map(field => (".{field.name}", field.shape))
+    :variant(cases) => cases.map(case => (".{case.name}", case.payload else Shape.null))
+    else => []
+  }
+
+  for (step, inner) in steps {
+    after = rest.strip_prefix(step) else continue
+    if @leads_there(inner, path + step, around, after) { return true }
+  }
+
+  false
+}
+
+fn has_real_route(sample: Sample, cause: Cause) -> Bool {
+  var search = Search { sample, suspect: Suspect { path: cause.path, reason: cause.reason } }
+  cause.route.strip_prefix("A") is some(rest)
+    and search.leads_there(sample.shape_of("A"), "A", ["A"], rest)
 }
 
 fn suspects_in(shape: Shape, path: Str) -> List<Suspect> {
@@ -149,5 +195,14 @@ test "the causes are exactly the places where a valid record can grow without en
     expect (report.size is :unbounded) == not responsible.is_empty()
     expect (report.depth is :unbounded)
       == responsible.any(suspect => suspect.reason is :recursion(_))
+  }
+}
+
+test "each cause's route leads to it, by a way that a valid record can take" (seed: u64) {
+  set_time_limit(120s)
+  for sample in samples.draw(seed, 10) {
+    for cause in recordsize.analyze(sample.schema(), costs.json()).causes {
+      expect has_real_route(sample, cause)
+    }
   }
 }
