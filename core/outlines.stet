@@ -1,8 +1,11 @@
 // Checks a schema's definitions, and lays them out as one list of nodes, each with its path.
 
+part proofs/outlines
+
 import ../shapes { Case, Definition, Field, Integer, Shape, TextRule }
 import ./bounds { Whole }
 import ./problems { SchemaError }
+import ./records { inside, spelled }
 
 // A format identifies a field or a case by one of these two.
 pub data Label { name: Text, position: Size }
@@ -61,18 +64,34 @@ pub fn key_of(nodes: [Node], node: Node) -> Size? {
 pub data Outline { nodes: List<Node>, limits: List<Whole?> }
 
 pub fn Outline.new(definitions: [Definition]) -> Outline fails SchemaError {
+  claim if succeeds { is_outline_of(result.nodes, result.limits, definitions) }
+
   if definitions.is_empty() { fail :no_definitions }
 
   var builder = Builder {}
-  for definition in definitions {
+  for at, definition in definitions {
+    invariant builder.nodes.size == at and builder.is_sound()
+    invariant every i in 0..at {
+      builder.nodes[i].kind == :definition(definitions[i].name)
+        and builder.nodes[i].children.size == 0
+        and builder.definitions.get(definitions[i].name) == i
+    }
+
     path = quoted(definition.name)
     if builder.definitions.has(definition.name) { fail :duplicate(path) }
     builder.definitions[definition.name] = builder.add(path, :definition(definition.name))
   }
 
   for at, definition in definitions {
+    invariant builder.is_sound() and has_definitions(builder.nodes, definitions)
+    invariant every i in 0..at { has_body(builder.nodes, builder.limits, i, definitions[i]) }
+    invariant every i in at..definitions.size { builder.nodes[i].children.size == 0 }
+
     body = builder.add_shape(quoted(definition.name), definition.shape)
+    spec unlinked = builder.nodes
+    prove every i in 0..at { has_body(unlinked, builder.limits, i, definitions[i]) }
     builder.nodes[at].children.push(body)
+    prove keeps_shapes(unlinked, builder.limits, builder.nodes, builder.limits)
   }
 
   Outline { nodes: builder.nodes, limits: builder.limits }
@@ -91,6 +110,12 @@ fn Builder.add(
   take children: List<Size> = [],
   limit: Whole? = none,
 ) -> Size {
+  proved require @is_sound()
+  claim @is_sound() and keeps_shapes(old @nodes, old @limits, @nodes, @limits)
+  claim result == (old @nodes).size and identical(@definitions, old @definitions)
+  claim @limits == old @limits + [limit]
+  claim @nodes == old @nodes + [Node { path, kind: old kind, children: old children }]
+
   at = @nodes.size
   @nodes.push(Node { path, kind, children })
   @limits.push(limit)
@@ -99,7 +124,10 @@ fn Builder.add(
 
 // allow(deep-input): it only goes as deep as the caller's own Shape value.
 fn Builder.add_shape(edit self, path: Str, shape: Shape) -> Size fails SchemaError {
+  proved require @is_sound()
+  claim if succeeds { @grew_from(old self) }
   claim terminates
+  claim if succeeds { lays_out(@nodes, @limits, result, path, shape) }
 
   match shape {
     :null => @add(path, :null)
@@ -127,6 +155,10 @@ fn Builder.add_shape(edit self, path: Str, shape: Shape) -> Size fails SchemaErr
 }
 
 fn Builder.add_entry(edit self, path: Str, key: Shape, value: Shape) -> Size fails SchemaError {
+  proved require @is_sound()
+  claim if succeeds { @grew_from(old self) }
+  claim if succeeds { lays_out_entry(@nodes, @limits, result, path, key, value) }
+
   // JSON would write any other key as a text, with escapes that no cost here accounts for.
   if key is not :text(_, _) | :integer(_, _) { fail :unsupported_key("{path}[key]") }
 
@@ -135,8 +167,21 @@ fn Builder.add_entry(edit self, path: Str, key: Shape, value: Shape) -> Size fai
 }
 
 fn Builder.add_fields(edit self, owner: Str, fields: [Field]) -> List<Size> fails SchemaError {
+  proved require @is_sound()
+  claim if succeeds { @grew_from(old self) }
+  claim if succeeds {
+    result.size == fields.size and every position, field in fields {
+      lays_out_field(@nodes, @limits, result[position], owner, position, field)
+    }
+  }
+
   var added = List<Size>(), names = Set<Text>()
   for position, field in fields {
+    invariant @grew_from(old self) and added.size == position
+    invariant every at in 0..position {
+      lays_out_field(@nodes, @limits, added[at], owner, at, fields[at])
+    }
+
     path = member_path(owner, field.name, edit names)
     label = Label { name: field.name, position }
     added.push(@add(path, :field(label), [@add_shape(path, field.shape)]))
@@ -146,8 +191,21 @@ fn Builder.add_fields(edit self, owner: Str, fields: [Field]) -> List<Size> fail
 }
 
 fn Builder.add_cases(edit self, owner: Str, cases: [Case]) -> List<Size> fails SchemaError {
+  proved require @is_sound()
+  claim if succeeds { @grew_from(old self) }
+  claim if succeeds {
+    result.size == cases.size and every position, case in cases {
+      lays_out_case(@nodes, @limits, result[position], owner, position, case)
+    }
+  }
+
   var added = List<Size>(), names = Set<Text>()
   for position, case in cases {
+    invariant @grew_from(old self) and added.size == position
+    invariant every at in 0..position {
+      lays_out_case(@nodes, @limits, added[at], owner, at, cases[at])
+    }
+
     path = member_path(owner, case.name, edit names)
     label = Label { name: case.name, position }
     added.push(match case.payload {
@@ -160,6 +218,8 @@ fn Builder.add_cases(edit self, owner: Str, cases: [Case]) -> List<Size> fails S
 }
 
 fn member_path(owner: Str, name: Str, edit taken: Set<Text>) -> Text fails SchemaError {
+  claim if succeeds { result == inside(owner, name) }
+
   path = "{owner}.{quoted(name)}"
   if taken.has(name) { fail :duplicate(path) }
   taken.add(name)
@@ -169,6 +229,8 @@ fn member_path(owner: Str, name: Str, edit taken: Set<Text>) -> Text fails Schem
 // Quotes a name that could be mistaken for several steps of a path, so that no two places share
 // one.
 fn quoted(name: Str) -> Text {
+  claim result == spelled(name)
+
   if not name.is_empty() and not name.chars.any(c => c is '.' | '[' | '"') { return name }
   `"` + name.replace(`\`, `\\`).replace(`"`, `\"`) + `"`
 }

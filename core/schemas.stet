@@ -5,7 +5,7 @@ import ../costs { CostModel }
 import ../shapes { Definition, Nesting }
 import ./bounds { Whole }
 import ./keys { capacity, is_capacity, value_is_within_capacity }
-import ./outlines { Outline }
+import ./outlines { Outline, is_outline_of }
 import ./problems { SchemaError }
 import ./unrolling { Layout }
 import ./values { Value, depth_of, has_limit, is_limited_at, is_valid, levels_of, size_of }
@@ -31,6 +31,8 @@ pub fn Schema.new(
   nestings: [Nesting] = [],
   max_states: Whole? = none,
 ) -> Schema fails SchemaError {
+  claim if succeeds { result.describes(definitions, nestings) }
+
   Outline { nodes, limits } = Outline.new(definitions)
   defined = Set.of(definitions.map(definition => definition.name))
   for nesting in nestings {
@@ -157,6 +159,11 @@ fn can_complete(layout: Layout, is_possible: [Bool], state: Size) -> Bool {
     :one_child => children.any(child => is_possible[child])
     :repeated => true
   }
+}
+
+// Whether this schema has exactly these definitions and nesting limits.
+pub spec fn Schema.describes(self, definitions: [Definition], nestings: [Nesting]) -> Bool {
+  is_outline_of(@layout.nodes, @node_limits, definitions) and @layout.nestings == nestings
 }
 
 // Whether a value is a valid record.
