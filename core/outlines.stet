@@ -231,6 +231,6 @@ fn member_path(owner: Str, name: Str, edit taken: Set<Text>) -> Text fails Schem
 fn quoted(name: Str) -> Text {
   claim result == spelled(name)
 
-  if not name.is_empty() and not name.chars.any(c => c is '.' | '[' | '"') { return name }
+  if not name.is_empty() and not name.bytes.any(byte => byte is '.' | '[' | '"') { return name }
   `"` + name.replace(`\`, `\\`).replace(`"`, `\"`) + `"`
 }

@@ -1,12 +1,18 @@
 // What a valid record is, and its size and depth, in terms of the shapes that the user wrote. It
 // knows nothing of how a schema is laid out. None of this is compiled, and its arithmetic is exact.
 
+part proofs/records
+
 import ../costs { CostModel }
-import ../shapes { Definition, Nesting, Shape }
+import ../shapes { Definition, Field, Nesting, Shape }
 import ./bounds { Whole }
-import ./outlines { Label }
-import ./proposals { Change }
-import ./values { frame_bytes, greatest, integer_bytes, is_in, label_bytes, text_bytes, units_in }
+import ./outlines { Label, Node, has_body, is_outline_of, lays_out, lays_out_case, lays_out_field }
+import ./proposals { Change, are_the_changes }
+import ./schemas { Schema }
+import ./values {
+  Value, depth_of, frame_bytes, greatest, has_distinct_keys, integer_bytes, is_in, is_valid,
+  label_bytes, levels_of, own_bytes, own_level, size_of, text_bytes, units_in,
+}
 
 // A record, or any value inside one. What a boolean, a float or bytes hold doesn't affect its cost.
 pub spec type Record =
@@ -109,15 +115,12 @@ pub spec fn is_within(length: Int, limit: Whole?, changes: [Change], path: [u8])
 }
 
 // The path of a field or a case.
-pub spec fn inside(path: [u8], name: Str) -> [u8] { path + "." + spelled(name) }
+pub spec fn inside(path: [u8], name: [u8]) -> [u8] { path + "." + spelled(name) }
 
 // How a name is written in a path.
-pub spec fn spelled(name: Str) -> [u8] {
-  if name.size > 0 and not name.chars.remaining().any(c => c is '.' | '[' | '"') {
-    return name.bytes
-  }
-
-  `"`.bytes + name.bytes.replace(`\`, `\\`).replace(`"`, `\"`) + `"`
+pub spec fn spelled(name: [u8]) -> [u8] {
+  if name.size > 0 and not name.any(byte => byte is '.' | '[' | '"') { return name }
+  `"`.bytes + name.replace(`\`, `\\`).replace(`"`, `\"`) + `"`
 }
 
 // The most values of a nesting limit's types on any one branch.
@@ -169,23 +172,11 @@ pub spec fn record_size(model: CostModel, record: Record) -> Int {
       contents + frame_bytes(model.list, items.size, contents)
     }
     :map(entries) => {
-      contents = entries.sum(entry => {
-        quotes = if entry.key is :text(_) { 0 } else { model.integer_key_quotes }
-        record_size(model, entry.key)
-          + quotes
-          + model.key_separator
-          + record_size(model, entry.value)
-      })
-
+      contents = entries.sum(entry => entry_size(model, entry))
       contents + frame_bytes(model.map, entries.size, contents)
     }
     :fields(members) => {
-      contents = members.sum(member => {
-        label_bytes(model, model.field_name, member.label)
-          + model.key_separator
-          + record_size(model, member.value)
-      })
-
+      contents = members.sum(member => member_size(model, member))
       contents + frame_bytes(model.record, members.size, contents)
     }
     :bare_case(label) => label_bytes(model, model.case_name, label)
@@ -196,4 +187,15 @@ pub spec fn record_size(model: CostModel, record: Record) -> Int {
     }
     :named(_, held) => record_size(model, held)
   }
+}
+
+spec fn entry_size(model: CostModel, entry: Entry) -> Int {
+  quotes = if entry.key is :text(_) { 0 } else { model.integer_key_quotes }
+  record_size(model, entry.key) + quotes + model.key_separator + record_size(model, entry.value)
+}
+
+spec fn member_size(model: CostModel, member: Member) -> Int {
+  label_bytes(model, model.field_name, member.label)
+    + model.key_separator
+    + record_size(model, member.value)
 }

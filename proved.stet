@@ -1,0 +1,50 @@
+// The package's main rules, from the shapes that a user writes to the answer that they get.
+
+import ./recordsize { Need, Schema, analyze, propose }
+import ./core/records { Record, is_valid_record, record_depth, record_is_accepted, record_size }
+import ./costs { CostModel, Whole }
+import ./shapes { Definition, Nesting }
+
+pub proof fn no_record_is_beyond_its_report(
+  definitions: [Definition],
+  nestings: [Nesting],
+  max_states: Whole?,
+  model: CostModel,
+  record: Record,
+) {
+  require is_valid_record(definitions, nestings, [], record)
+  claim if Schema.new(definitions, nestings, max_states) returns schema
+      and analyze(schema, model) returns report {
+    (if report.size is :at_most(size) { record_size(model, record) <= size } else { true })
+      and if report.depth is :at_most(depth) { record_depth(record) <= depth } else { true }
+  }
+
+  if Schema.new(definitions, nestings, max_states) returns schema {
+    record_is_accepted(definitions, nestings, schema, [], schema, model, record)
+  }
+}
+
+// A designer who makes the listed changes to their own definitions stays within the budget.
+pub proof fn no_record_is_over_budget_after_the_changes(
+  definitions: [Definition],
+  nestings: [Nesting],
+  max_states: Whole?,
+  model: CostModel,
+  budget: Whole,
+  needs: [Need],
+  record: Record,
+) {
+  claim if Schema.new(definitions, nestings, max_states) returns schema
+      and propose(schema, model, budget, needs) returns proposal
+      and is_valid_record(definitions, nestings, proposal.changes, record) {
+    record_size(model, record) <= budget
+  }
+
+  if Schema.new(definitions, nestings, max_states) returns schema
+      and propose(schema, model, budget, needs) returns proposal
+      and is_valid_record(definitions, nestings, proposal.changes, record) {
+    record_is_accepted(
+      definitions, nestings, schema, proposal.changes, proposal.schema, model, record,
+    )
+  }
+}
