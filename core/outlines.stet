@@ -41,7 +41,15 @@ pub table Kind.makeup(self) -> Makeup {
 pub fn Kind.takes_limit(self) -> Bool { self is :text(_) | :bytes | :list | :map }
 
 // Several nodes can share a path, as a field and its value do, but only one of them takes a limit.
-pub data Node { path: Text, kind: Kind, children: List<Size> }
+pub data Node { path: Text, kind: Kind, children: List<Size> } where has_values(kind)
+
+fn has_values(kind: Kind) -> Bool {
+  match kind {
+    :integer(low, high) => low <= high
+    :text(rule) => rule.alphabet is not :only("")
+    else => true
+  }
+}
 
 pub fn Node.has_limit_at(self, path: Str) -> Bool { @kind.takes_limit() and @path == path }
 

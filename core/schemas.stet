@@ -15,11 +15,7 @@ pub type Schema {
   internal layout: Frozen<Layout>,
   // Each node's length or count limit.
   internal node_limits: List<Whole?>,
-  // All the states, with children before their parents unless they're on a cycle.
-  internal order: List<u32>,
-  // Whether each state has any valid value at all.
-  internal is_possible: List<Bool>,
-} where node_limits.size == layout.nodes.size and is_possible.size == layout.states.size
+} where node_limits.size == layout.nodes.size
 
 // The maximum length or count at a path, or none if it has no maximum.
 pub data Limit { path: Text, max: Whole? }
@@ -42,13 +38,9 @@ pub fn Schema.new(
   }
 
   layout = Layout.new(nodes, copy nestings, max_states)
+  if not layout.is_possible[0] { fail :no_valid_record }
 
-  // allow(slow-guard): it only checks the one starting state.
-  order = graph_of(layout.states.size, state => copy layout.children_of(state)).postorder([0])
-  is_possible = possible_states(layout, order)
-  if not is_possible[0] { fail :no_valid_record }
-
-  Schema { layout: Frozen.of(layout), node_limits: limits, order, is_possible }
+  Schema { layout: Frozen.of(layout), node_limits: limits }
 }
 
 // Lists every text, bytes, list and map, by path.
@@ -116,8 +108,8 @@ internal fn Schema.limit_of(self, state: Size) -> Whole? {
 
 // The children that a valid value of this state can really hold.
 internal fn Schema.live_children(self, state: Size) -> List<Size> {
-  if not @is_possible[state] or @limit_of(state) == 0 { return [] }
-  @layout.children_of(state).filter(child => @is_possible[child])
+  if not @layout.is_possible[state] or @limit_of(state) == 0 { return [] }
+  @layout.children_of(state).filter(child => @layout.is_possible[child])
 }
 
 // Whether a valid value of this state can have something that its length or count limit counts.
@@ -134,31 +126,6 @@ internal fn graph_of(state_count: Size, children_of: fn(Size) -> List<Size>) -> 
   Graph.filled_by(state_count, (edit edges, state) => {
     for child in children_of(state) { edges.add(child) }
   })
-}
-
-// A state has no value if it's nested too deep, or can't be completed without one that has none. A
-// list or a map can always be empty, so this doesn't depend on their limits.
-fn possible_states(layout: Layout, order: [u32]) -> List<Bool> {
-  var is_possible = List.filled(layout.states.size, false)
-  loop {
-    var has_changed = false
-    for state in order {
-      if is_possible[state] or not can_complete(layout, is_possible, state) { continue }
-      is_possible[state] = true
-      has_changed = true
-    }
-
-    if not has_changed { return is_possible }
-  }
-}
-
-fn can_complete(layout: Layout, is_possible: [Bool], state: Size) -> Bool {
-  children = layout.links[state] else return false
-  match layout.node_of(state).kind.makeup() {
-    :each_child => children.all(child => is_possible[child])
-    :one_child => children.any(child => is_possible[child])
-    :repeated => true
-  }
 }
 
 // Whether this schema has exactly these definitions and nesting limits.

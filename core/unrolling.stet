@@ -2,12 +2,14 @@
 // levels of each nesting limit are in use above it. Only recursion that has no limit leaves a
 // cycle.
 
+part proofs/unrolling
+
 import graph { Graph }
 import ../shapes { Nesting }
 import ./bounds { Whole }
 import ./outlines { Node }
 import ./problems { SchemaError }
-import ./values { own_level }
+import ./values { Value, is_valid, levels_of, own_level }
 
 pub data State { node: Size, levels: List<Whole> }
 
@@ -18,9 +20,17 @@ pub type Layout {
   pub readonly nestings: List<Nesting>,
   pub readonly states: List<State>,
   pub readonly links: List<List<Size>?>,
-}
+  // All the states, with children before their parents unless they're on a cycle.
+  pub readonly order: List<u32>,
+  // Whether each state has any valid value at all.
+  pub readonly is_possible: List<Bool>,
+} where is_possible.size == states.size
   claim @links.size == @states.size and @states.size > 0 and is_root(@states[0])
   claim every at, link in @links { is_linked(@nodes, @nestings, @states, @states[at], link) }
+  claim every at, link in @links {
+    loses_no_level(@nodes, @nestings, @states, @states[at], link)
+  }
+  claim are_possible(@nodes, @states, @links, @is_possible)
 
 pub spec fn is_root(state: State) -> Bool {
   state.node == 0 and every level in state.levels { level == 0 }
@@ -65,6 +75,10 @@ pub fn Layout.new(
   take nestings: List<Nesting>,
   max_states: Whole?,
 ) -> Layout fails SchemaError {
+  claim if succeeds {
+    result.nodes == old nodes and result.nestings == old nestings
+  }
+
   in_reach = limits_in_reach(nodes, nestings)
   var found = Numbering {}, links = List<List<Size>?>()
   _ = found.number(State { node: 0, levels: List.filled(nestings.size, Whole(0)) })
@@ -72,6 +86,7 @@ pub fn Layout.new(
     // The states are a queue: those that have a link are done, and later ones can't disturb them.
     invariant links.size <= found.states.size and every at, link in links {
       is_linked(nodes, nestings, found.states, found.states[at], link)
+        and loses_no_level(nodes, nestings, found.states, found.states[at], link)
     }
 
     if max_states is some(most) and found.states.size > most { fail :too_many_states(most) }
@@ -84,7 +99,58 @@ pub fn Layout.new(
     })
   }
 
-  Layout { nodes, nestings, states: found.states, links }
+  holds = Graph.of(links, (edit edges, link) => {
+    if link is some(children) {
+      for child in children { edges.add(child) }
+    }
+  })
+
+  // allow(slow-guard): it only checks the one starting state.
+  order = holds.postorder([0])
+  is_possible = possible_states(nodes, found.states, links, order)
+  Layout { nodes, nestings, states: found.states, links, order, is_possible }
+}
+
+// A state has no value if it's nested too deep, or can't be completed without one that has none. A
+// list or a map can always be empty, so this doesn't depend on their limits.
+fn possible_states(
+  nodes: [Node],
+  states: [State],
+  links: [List<Size>?],
+  order: [u32],
+) -> List<Bool> {
+  require links.size == states.size
+  claim result.size == states.size and are_possible(nodes, states, links, result)
+
+  var is_possible = List.filled(states.size, false)
+  loop {
+    invariant is_possible.size == states.size and are_possible(nodes, states, links, is_possible)
+
+    var has_changed = false
+    for state in order {
+      invariant is_possible.size == states.size and are_possible(nodes, states, links, is_possible)
+
+      if is_possible[state] { continue }
+      if not can_complete(nodes[states[state].node], links[state], is_possible) { continue }
+
+      proof one_more_is_possible(nodes, states, links, is_possible, state)
+      is_possible[state] = true
+      has_changed = true
+    }
+
+    if not has_changed { return is_possible }
+  }
+}
+
+fn can_complete(node: Node, link: List<Size>?, is_possible: [Bool]) -> Bool {
+  claim if result { has_parts(node, link, is_possible) }
+
+  children = link else return false
+  match node.kind.makeup() {
+    :each_child => children.all(child => is_possible[child])
+    :one_child => children.any(child => is_possible[child])
+    :repeated => true
+  }
 }
 
 pub fn Layout.node_of(self, state: Size) -> read Node { @nodes[@states[state].node] }
@@ -101,7 +167,9 @@ fn is_counted(nesting: Nesting, node: Node) -> Bool {
 fn levels_inside(nestings: [Nesting], node: Node, above: [Whole]) -> List<Whole>? {
   require above.size == nestings.size
   claim if result is some(inside) {
-    counts_at_most(nestings, node, above, inside)
+    inside.size == nestings.size and every at, nesting in nestings {
+      above[at] + own_level(nesting, node.kind) == inside[at] <= nesting.max_levels
+    }
   } else {
     any at, nesting in nestings {
       above[at] + own_level(nesting, node.kind) > nesting.max_levels
@@ -110,9 +178,9 @@ fn levels_inside(nestings: [Nesting], node: Node, above: [Whole]) -> List<Whole>
 
   var levels = copy above
   for at, nesting in nestings {
-    if not is_counted(nesting, node) { continue }
-    if levels[at] >= nesting.max_levels { return none }
-    levels[at] += 1
+    own = if is_counted(nesting, node) { 1 } else { 0 }
+    if levels[at] > nesting.max_levels - own { return none }
+    levels[at] += own
   }
 
   levels
@@ -120,8 +188,28 @@ fn levels_inside(nestings: [Nesting], node: Node, above: [Whole]) -> List<Whole>
 
 // For each nesting limit, which nodes can hold one of its types.
 fn limits_in_reach(nodes: [Node], nestings: [Nesting]) -> List<List<Bool>> {
+  claim result.size == nestings.size
+    and every at, nesting in nestings { is_closed(nodes, nesting, result[at]) }
+
   holds = Graph.of(nodes, (edit edges, node) => for child in node.children { edges.add(child) })
-  nestings.map(nesting => holds.ancestors(nodes.map(node => is_counted(nesting, node))))
+  nestings.map(nesting => {
+    in_reach = holds.ancestors(nodes.map(node => is_counted(nesting, node)))
+    if not misses_none(nodes, nesting, in_reach) { panic("a search finds every ancestor") }
+    in_reach
+  })
+}
+
+// The graph library makes no claim on `ancestors`, so its answer is checked.
+fn misses_none(nodes: [Node], nesting: Nesting, in_reach: [Bool]) -> Bool {
+  require in_reach.size == nodes.size
+  claim if result { is_closed(nodes, nesting, in_reach) }
+
+  for at, node in nodes {
+    if in_reach[at] { continue }
+    if is_counted(nesting, node) or node.children.any(child => in_reach[child]) { return false }
+  }
+
+  true
 }
 
 // Gives each distinct state a number.
@@ -148,6 +236,7 @@ fn Numbering.number_children(
 ) -> List<Size> {
   claim extends(old @states, @states, levels.size)
   claim result.size == node.children.size and are_children(@states, result, node, levels)
+  claim every number in result { keeps_levels(@states[number], levels, in_reach) }
 
   var numbers = List<Size>()
   for child in node.children {
@@ -161,6 +250,7 @@ fn Numbering.number_children(
 // recursions would multiply.
 fn relevant_levels(levels: [Whole], in_reach: [List<Bool>], node: Size) -> List<Whole> {
   claim are_at_most(result, levels)
+    and keeps_levels(State { node, levels: result }, levels, in_reach)
 
   List.filled_by(levels.size, at => if in_reach[at][node] { levels[at] } else { Whole(0) })
 }

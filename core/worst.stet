@@ -22,9 +22,10 @@ const endless = Worst { size: :unbounded, depth: :unbounded }
 pub fn worst_cases(schema: Schema, model: CostModel) -> List<Worst?> {
   claim result.size == schema.layout.states.size and is_settled(schema, model, result)
 
-  var table = schema.is_possible.map(is_possible => if is_possible { some(endless) } else { none })
+  var table =
+    schema.layout.is_possible.map(is_possible => if is_possible { some(endless) } else { none })
   loop {
-    for state in schema.order { table[state] = worst_case(schema, model, table, state) }
+    for state in schema.layout.order { table[state] = worst_case(schema, model, table, state) }
     if is_settled(schema, model, table) { return table }
   }
 }
