@@ -49,6 +49,9 @@ pub fn analyze(schema: Schema, model: CostModel) -> Report {
     if result.fits(budget) { proposals.always_fits(schema, model, budget) }
   }
 
+  // No path is blamed wrongly. Report's own type says that an unbounded size has a cause.
+  claim every cause in result.causes { causes.is_responsible(schema, cause) }
+
   reports.report_on(schema, model)
 }
 

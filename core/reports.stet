@@ -2,7 +2,7 @@
 
 import ../costs { CostModel }
 import ./bounds { Bound }
-import ./causes { Cause, causes_in }
+import ./causes { Cause, causes_in, is_responsible }
 import ./ranking { Share, rank }
 import ./schemas { Schema }
 import ./values { Value }
@@ -46,6 +46,7 @@ pub fn report_on(stated: Schema, model: CostModel) -> Report {
     }
   }
 
+  claim every cause in result.causes { is_responsible(stated, cause) }
   claim result.size == worst.size_bound(stated, model)
 
   schema = stated.capped()
@@ -53,5 +54,5 @@ pub fn report_on(stated: Schema, model: CostModel) -> Report {
   proof worst.records_are_covered(schema, model, table)
   Worst { size, depth } = worst.worst_record(table)
   ranking = if size is :unbounded { List<Share>() } else { rank(schema, model, table) }
-  Report { size, depth, ranking, causes: causes_in(schema) }
+  Report { size, depth, ranking, causes: causes_in(stated) }
 }

@@ -15,7 +15,7 @@ pub type Schema {
   internal layout: Frozen<Layout>,
   // Each node's length or count limit.
   internal node_limits: List<Whole?>,
-} where node_limits.size == layout.nodes.size
+} where node_limits.size == layout.nodes.size, layout.is_possible[0]
 
 // The maximum length or count at a path, or none if it has no maximum.
 pub data Limit { path: Text, max: Whole? }

@@ -23,7 +23,7 @@ pub spec fn is_covered(schema: Schema, model: CostModel, worst: Worst?, value: V
 }
 
 // Whether a value is valid in a state, with the levels that are in use above it.
-spec fn belongs(schema: Schema, state: Int, value: Value) -> Bool {
+pub spec fn belongs(schema: Schema, state: Int, value: Value) -> Bool {
   layout = schema.layout
   0 <= state < layout.states.size
     and value.node == layout.states[state].node
