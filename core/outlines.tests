@@ -37,6 +37,30 @@ test "names that look like paths don't collide with them" {
     == [(`"T.a.b"`, 5), (`T.""`, 4), (`T."\"a.b\""`, 3), (`T."a.b"`, 2), ("T.a.b", 1)]
 }
 
+// Every name of up to `length` characters, from those that mean something in a path.
+fn awkward_names(length: Size) -> List<Text> {
+  var names: List<Text> = [""]
+  for _ in 0..length {
+    names = [""] + names.flat_map(name => `a.[]"\`.chars.map(character => "{name}{character}"))
+  }
+
+  names
+}
+
+fn fields_of(names: [Text], shape: Shape) -> Shape { record(names.map(name => field(name, shape))) }
+
+test "no two limits share a path, whatever the names are" {
+  set_time_limit(120s)
+
+  // If names weren't quoted, a long one could spell the path of something inside a short one.
+  nested = fields_of(awkward_names(1), list(text()))
+  inner = each(map(text(), text()), record([field("]", text()), field("a", nested)]))
+  names = awkward_names(4) + ["a[key]"]
+  as_types = names.map(name => define(name, inner))
+  paths = limits_of(as_types + [define("T", fields_of(names, inner))]).map(pair => pair.0)
+  expect Set.of(paths).size == paths.size
+}
+
 fn refusal(shape: Shape) -> Text {
   _ = Outline.new([define("T", shape)]) catch e { return "{e}" }
   "accepted"

@@ -56,7 +56,13 @@ pub fn draw(seed: u64, count: Size) -> List<Sample> {
       nestings: List.filled_by(rng.below(3), _ => draw_nesting(edit rng)),
     }
 
-    _ = sample.schema() catch :no_valid_record { continue }
+    has_record = sample.has_value(shapes.named("A"), [])
+    _ = sample.schema() catch :no_valid_record {
+      expect not has_record
+      continue
+    }
+
+    expect has_record
     drawn.push(sample)
   }
 
