@@ -83,14 +83,11 @@ fn walk(schema: Schema) -> Walk {
 
   var found: List<Size> = [0], done: Size = 0
   var parents = List<Size?>.filled(schema.layout.states.size, none)
-  proof root_is_in_use(schema)
   while done < found.size {
     invariant every state in found { is_in_use(schema, state) }
 
     state = found[done]
     for child in schema.live_children(state) {
-      invariant is_in_use(schema, state) and every other in found { is_in_use(schema, other) }
-
       if child == 0 or parents[child] is not none { continue }
 
       proof child_is_in_use(schema, state, child)

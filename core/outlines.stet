@@ -97,7 +97,6 @@ pub fn Outline.new(definitions: [Definition]) -> Outline fails SchemaError {
 
     body = builder.add_shape(quoted(definition.name), definition.shape)
     spec unlinked = builder.nodes
-    prove every i in 0..at { has_body(unlinked, builder.limits, i, definitions[i]) }
     builder.nodes[at].children.push(body)
     prove keeps_shapes(unlinked, builder.limits, builder.nodes, builder.limits)
   }
@@ -186,9 +185,6 @@ fn Builder.add_fields(edit self, owner: Str, fields: [Field]) -> List<Size> fail
   var added = List<Size>(), names = Set<Text>()
   for position, field in fields {
     invariant @grew_from(old self) and added.size == position
-    invariant every at in 0..position {
-      lays_out_field(@nodes, @limits, added[at], owner, at, fields[at])
-    }
 
     path = member_path(owner, field.name, edit names)
     label = Label { name: field.name, position }

@@ -124,12 +124,8 @@ fn possible_states(
 
   var is_possible = List.filled(states.size, false)
   loop {
-    invariant is_possible.size == states.size and are_possible(nodes, states, links, is_possible)
-
     var has_changed = false
     for state in order {
-      invariant is_possible.size == states.size and are_possible(nodes, states, links, is_possible)
-
       if is_possible[state] { continue }
       if not can_complete(nodes[states[state].node], links[state], is_possible) { continue }
 

@@ -97,13 +97,6 @@ proof fn parent_belongs(schema: Schema, state: Int, value: Value) {
 
   claim belongs(schema, state, value)
 
-  prove loses_no_level(
-    layout.nodes,
-    layout.nestings,
-    layout.states,
-    layout.states[state],
-    layout.links[state],
-  )
   prove every at, nesting in layout.nestings {
     layout.states[state].levels[at] + levels_of(layout.nodes, nesting, value) <= nesting.max_levels
   } by {
@@ -170,14 +163,6 @@ proof fn around_belongs(schema: Schema, state: Int, child: Size, part: Value) {
 
 // From the root down
 
-proof fn root_is_in_use(schema: Schema) {
-  claim is_in_use(schema, 0)
-
-  prove every value: Value {
-    if belongs(schema, 0, value) { schema.accepts(value) and contains(value, value) }
-  }
-}
-
 proof fn child_is_in_use(schema: Schema, state: Int, child: Size) {
   require is_in_use(schema, state), is_live(schema, state, child)
   claim is_in_use(schema, child)
@@ -187,7 +172,6 @@ proof fn child_is_in_use(schema: Schema, state: Int, child: Size) {
   } by {
     around_belongs(schema, state, child, part)
     parent = around(schema, state, child, part)
-    prove is_in_a_record(schema, parent)
     prove every record: Value {
       if contains(record, parent) { contains(record, part) }
     } by {
@@ -200,7 +184,6 @@ proof fn contains_parts(record: Value, parent: Value, part: Value) {
   require contains(record, parent), parent.parts.has(part)
   claim contains(record, part)
 
-  prove contains(part, part)
   prove every inner in record.parts {
     if contains(inner, parent) { contains(inner, part) }
   } by {
@@ -216,7 +199,6 @@ proof fn reason_is_real(schema: Schema, state: Int, reason: Reason) {
 
   node = schema.layout.states[state].node
   steps = all_steps(schema)
-  smallest_belongs(schema, state, steps)
   match reason {
     :no_max_length => {
       prove every length: Length { reaches_length(schema, node, length.units) } by {
@@ -273,9 +255,6 @@ proof fn items_fit(schema: Schema, state: Int, child: Size, part: Value, count: 
     or (count >= 0 and schema.layout.nodes[schema.layout.states[state].node].kind is :list)
   claim reaches_length(schema, schema.layout.states[state].node, count)
 
-  prove can_finish(schema, state, all_steps(schema))
-
   long = holding(schema, state, copies(part, count))
   parent_belongs(schema, state, long)
-  prove is_in_a_record(schema, long)
 }

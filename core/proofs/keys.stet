@@ -20,8 +20,6 @@ pub proof fn value_is_within_capacity(
       entry.parts.size == 2
         and entry.parts[0].node == key
         and is_valid(nodes, limits, entry.parts[0])
-    } by {
-      prove is_valid(nodes, limits, entry)
     }
 
     keys_are_counted(
@@ -175,6 +173,7 @@ proof fn texts_are_counted(rule: TextRule, length: Int, texts: [List<Char>], fir
 
     prove starting.size <= texts_within(rule, left)
   } else {
+    // With no first letters to choose from, only the empty text is left.
     prove if texts.size > 1 { texts[0] == texts[1] }
   }
 }
@@ -190,20 +189,6 @@ proof fn rests_are_texts(rule: TextRule, length: Int, left: Int, texts: [List<Ch
   claim texts.map(text => rest_of(text)).all_distinct(text => text)
   claim every text in texts { is_text(rule, left, rest_of(text)) }
   claim left >= 0 or texts.size == 0
-
-  prove every text in texts { text == [text[0]] + rest_of(text) }
-  prove every text in texts { is_text(rule, left, rest_of(text)) }
-  prove every a in texts {
-    every b in texts {
-      if rest_of(a) == rest_of(b) { a == b }
-    }
-  } by {
-    prove a[0] == b[0]
-  }
-
-  if texts.size > 0 {
-    prove rest_of(texts[0]).sum(character => units_in(rule, character)) >= 0
-  }
 }
 
 proof fn one_letter_is_counted(rule: TextRule, at: Int, length: Int) {
@@ -218,5 +203,4 @@ proof fn one_letter_is_counted(rule: TextRule, at: Int, length: Int) {
   claim texts_within(rule, length) == length / (at + 1) + 1
 
   if length > at { one_letter_is_counted(rule, at, length - at - 1) }
-  prove texts_within(rule, length) == length / (at + 1) + 1 by { cases at }
 }

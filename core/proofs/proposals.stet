@@ -47,7 +47,6 @@ proof fn need_is_met(before: Schema, after: Schema, needs: [Need], need: Need) {
           and keys.is_shortest(rule, need.minimum, other.minimum)
       ) is some(other) {
         if was < other.minimum { keys.longer_has_more(rule, was, other.minimum - 1) }
-        prove is_about(other, nodes[key])
         keys.longer_has_more(rule, other.minimum, now)
       }
     }

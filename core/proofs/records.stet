@@ -35,11 +35,10 @@ pub proof fn record_is_accepted(
   if record is :named(name, held) {
     body = child(world.nodes, 0, 0)
     record_matches(world, held, body, spelled(name), definitions[0].shape)
-    value = holder(0, [value_of(world.nodes, body, held)])
     wrapper_adds_up(world, 0, value_of(world.nodes, body, held))
-    prove changed.accepts(value)
-      and changed.size_of(value, model) == record_size(model, record)
-      and changed.depth_of(value) == record_depth(record)
+
+    // This is the value that the claim says exists.
+    prove changed.accepts(holder(0, [value_of(world.nodes, body, held)]))
   }
 }
 
@@ -188,17 +187,11 @@ proof fn record_matches(world: World, record: Record, at: Int, path: [u8], shape
       wrapper_adds_up(world, case, value)
       wrapper_adds_up(world, at, holder(case, [value]))
     }
-    :bare_case(label) => if shape is :variant(cases) {
-      case = child(nodes, at, label.position)
-      prove lays_out_case(nodes, world.declared, case, path, label.position, cases[label.position])
-      wrapper_adds_up(world, at, holder(case, []))
-    }
     :named(name, held) => {
       definition = world.definitions[first]
       prove has_body(nodes, world.declared, first, definition)
       record_matches(world, held, child(nodes, first, 0), spelled(name), definition.shape)
       value = value_of(nodes, child(nodes, first, 0), held)
-      wrapper_adds_up(world, first, value)
       wrapper_adds_up(world, at, holder(first, [value]))
     }
     else => {}
@@ -239,10 +232,6 @@ proof fn optional_matches(world: World, at: Int, path: [u8], inner: Shape, held:
   require world.holds(at, path, :optional(inner), :optional(held))
   require held is :null or world.matches(child(world.nodes, at, 0), held)
   claim world.matches(at, :optional(held))
-
-  part = child(world.nodes, at, if held is :null { 1 } else { 0 })
-  prove world.matches(part, held)
-  wrapper_adds_up(world, at, value_of(world.nodes, part, held))
 }
 
 proof fn list_matches(world: World, at: Int, path: [u8], shape: Shape, items: List<Record>) {
@@ -252,7 +241,6 @@ proof fn list_matches(world: World, at: Int, path: [u8], shape: Shape, items: Li
 
   nodes = world.nodes
   parts = value_of(nodes, at, :list(items)).parts
-  prove is_valid(nodes, world.limits, holder(at, parts))
   prove parts.sum(part => size_of(world.model, nodes, part))
     == items.sum(item => record_size(world.model, item))
   prove parts.map(part => depth_of(nodes, part)) == items.map(item => record_depth(item))
@@ -320,15 +308,8 @@ proof fn fields_match(
       and every nesting in world.nestings {
         levels_of(nodes, nesting, part) == levels_in(nesting, member.value)
       }
-  } by {
-    field = child(nodes, at, position)
-    prove lays_out_field(nodes, world.declared, field, path, position, fields[position])
-    wrapper_adds_up(world, field, value_of(nodes, child(nodes, field, 0), member.value))
   }
 
-  prove is_valid(nodes, world.limits, holder(at, parts))
-  prove parts.sum(part => size_of(world.model, nodes, part))
-    == members.sum(member => member_size(world.model, member))
   prove parts.map(part => depth_of(nodes, part))
     == members.map(member => record_depth(member.value))
   prove every nesting in world.nestings {

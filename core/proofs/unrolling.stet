@@ -56,7 +56,6 @@ pub proof fn out_of_reach_has_no_level(
   claim levels_of(nodes, nesting, value) == 0
 
   prove every part in value.parts { levels_of(nodes, nesting, part) == 0 } by {
-    prove nodes[value.node].children.any(child => child == part.node)
     out_of_reach_has_no_level(nodes, limits, nesting, part)
   }
 }
@@ -145,8 +144,6 @@ proof fn one_more_is_possible(
   claim are_possible(nodes, states, links, is_possible.with_item_at(state, true))
 
   steps = is_possible.count(flag => flag)
-  prove is_possible.with_item_at(state, true).count(flag => flag) == steps + 1
-  prove completes(nodes, states, links, state, steps + 1)
   prove every other, flag in is_possible {
     if flag { completes(nodes, states, links, other, steps + 1) }
   } by {
