@@ -3,6 +3,8 @@
 ## Open questions
 - SPEC.md asks for "length and count limits". Should a proposal also change how deep a recursive type may nest? For now it doesn't: if recursion alone leaves a record unbounded, it says where, and the designer sets the limit.
 - SPEC.md doesn't say what a limit may be cut to when no minimum is stated for it. For now that's 1, so that no field is emptied unless a minimum of 0 allows it.
+- When is a map with no count limit unbounded? Its keys have to differ, so limited keys always run out in the end. For now they count as endless if there are more than 2^63 - 1, as with `integer()` or `text(20)`, so that the map is named as a cause. With fewer, the size is a number or an overflow.
+- Rule 6 is judged by the bound, which can be a little high in the three cases below. So a budget that real records would only just meet can be refused. Should the bound be exact there?
 
 ## Rules that must always hold
 1. No valid record is larger or deeper than the bound that I was given.
@@ -16,11 +18,12 @@
 - A bound can be a little high in three cases. A map's keys are all counted at their largest, though they have to differ. A text's limit in bytes is all charged at its costliest character's rate, rounded up. JSON's backspace and form feed are counted as six bytes.
 - Each record, list, map and case with a payload is one level of depth. A lone scalar has depth 0.
 - A list, a text or a recursion with no limit is unbounded even if the cost model makes it free.
-- A missing limit that no valid record can reach is neither blamed nor changed.
+- A missing limit that no valid record can reach is neither blamed nor changed. Nor is one added inside a list that a proposal empties, or to a map whose keys run out within the budget.
 - A schema that has no finite valid record is refused.
 - An optional field is counted as written, with null if that's larger.
 - A name that's empty, or has `.`, `[` or `"` in it, is quoted in a path, as in `Order."a.b"`.
 - A path's share of the ranking leaves out the paths inside it. Of equally large cases, the first is ranked. Equal shares are in order of path, and shares of 0 are left out.
+- A need for more entries than a map has keys is refused, with the number of keys.
 - If two needs name one path, the larger applies.
 - A limit that was missing is never proposed above the budget, unless its need is.
 - A width never shrinks as its number grows, whatever order its steps are in.

@@ -42,7 +42,7 @@ demo/main.stet is a longer example, with recursion.
 | `null()`, `boolean()`, `float()`, `integer(min, max)` | Signed or unsigned integers of up to 64 bits |
 | `text(max_length, unit, alphabet)` | Counts code points, or `:utf8_bytes`. An alphabet such as `:printable` rules out costly escapes |
 | `bytes(max_length)` | |
-| `list(item, max_count)`, `map(key, value, max_count)` | A key is a text or an integer |
+| `list(item, max_count)`, `map(key, value, max_count)` | A key is a text or an integer. Keys have to differ, so `map(integer(0, 9), …)` has ten entries at most |
 | `optional(shape)` | Null, or the shape |
 | `record([field(name, shape)])` | |
 | `variant([case(name), case(name, payload)])` | Also for enums |
@@ -67,24 +67,37 @@ model.escaping.escapes['<'] = 6
 - `causes`: if the size is unbounded, every path that's responsible, with a route to it from the root.
 
 ## Proposals
-`propose(schema, model, budget, needs)` returns the changed limits, and a schema that has them. It cuts the largest limits first, down to a common level, and stops each at its need, or at 1 if it has none. So state a need for anything that mustn't shrink, such as an id. It fails with a `Refusal` if the minimums don't fit, if a need is above the schema's own limit or names no limit, or if a recursion needs a nesting limit.
+`propose(schema, model, budget, needs)` returns the changed limits, and a schema that has them. It cuts the largest limits first, down to a common level, and stops each at its need, or at 1 if it has none. So state a need for anything that mustn't shrink, such as an id. A need for a map's count also keeps its keys long enough for that many to differ. It fails with a `Refusal` if the minimums don't fit, if a need is more than the schema allows or names no limit, or if a recursion needs a nesting limit.
 
 ## Time and memory
 Analysis is about linear in the schema's size times its nesting limits: a million fields, or a million levels, take about two seconds and up to 1 GB. Types that hold each other multiply their separate nesting limits, so have them share one. If the limits come from someone else, pass `max_states` to `Schema.new`, which then fails instead of running on. A proposal is quadratic: about half a second for 1,000 fields, and ten seconds for 5,000.
 
 ## What's proved
-These hold for any cost model and any `Schema`, whenever the call returns. core/values.stet defines a valid record and its size, in exact arithmetic.
-- No valid record is larger or deeper than a number that `analyze` reports. So overflow can't make a bound look small.
-- Every record that's valid under a proposal's schema fits the budget.
-- No proposed limit is below a stated minimum, or looser than it was. The list of changes has exactly the limits that differ.
+These hold for any cost model, whenever the call returns.
 
-It's checked on every call that an unbounded size comes with at least one path.
+Two rules are proved from the shapes that you write to the answer that you get, in proved.stet. core/records.stet defines a valid record and its size, in exact arithmetic.
+- No valid record is larger or deeper than a number that `analyze` reports. So overflow can't make a bound look small.
+- If you make a proposal's changes to your definitions, every valid record fits the budget.
+
+The rest are about any `Schema`, including one from `with_limit` or a proposal. They use the valid values of core/values.stet, which are proved to include every valid record. The reverse isn't proved.
+- The bound holds for those too, and so does the budget for a proposal's own schema. If `report.fits(budget)`, no valid record is over that budget.
+- No proposed limit is below a stated minimum, or looser than it was. A map keeps enough possible keys for its minimum. The list of changes has exactly the limits that differ.
+- You get a proposal exactly when the schema allows your needs, and its bound fits the budget with every limit at its minimum. The budget is only blamed if that bound doesn't fit. This is about the bound: how close that is to a real record is only tested.
+- If a text, bytes or a list is a cause, a valid record can make it as long as you like. If a map is, it has no count limit, more than 2^63 - 1 possible keys, and an entry in some valid record. If a recursion is, some valid record follows it. That it can repeat without end is only tested.
+- `limits` lists each limit and nothing else. `with_limit` sets one limit at that path and changes nothing else, and only returns none if there isn't one.
+
+## What's checked on every call
+If one of these were false, the call would panic.
+- A size is unbounded exactly when it comes with a cause.
+- The search for the places that a nesting limit can apply to has missed none.
+- The limits that a proposal leaves out of its search don't stop the minimums from fitting.
 
 ## What's only tested
 Most of these are compared with slow models, on random schemas.
-- `Schema.new` lays out your shapes faithfully, and gives each limit its own path. The proofs start from that layout.
-- The four cost models match their formats. The tests encode JSON's strings and floats with Stet's library, and the rest with encoders of their own.
-- The bound is reached by a real encoded record, and so isn't needlessly high. NOTES.md has the exceptions.
-- The causes are exactly the paths that are responsible.
-- The ranking is in order, and adds up to the size.
-- A budget is only refused if the minimums don't fit it, and no proposed limit could be raised on its own.
+- What the proofs call a valid record, and its size, are what you'd mean by them. That's tried on real records of up to 400 bytes.
+- The four cost models match their formats, including records, variants and maps of up to 65,536 members. The tests encode JSON's strings and floats with Stet's library, and the rest with encoders of their own.
+- The bound is reached by a real encoded record, once each map's keys are counted at their largest. So it isn't needlessly high. NOTES.md has the other exceptions.
+- No responsible path is missing from the causes, each is named once, and each route is one that a valid record can take.
+- Each share of the ranking has the bytes and the occurrences of its path in the largest record, in order.
+- A refusal is of the right kind, and has the right path or size. No proposed limit could be raised on its own, and a schema that fits is left alone.
+- No two limits share a path, and `Schema.new` only says that there's no valid record if there's none.

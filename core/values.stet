@@ -1,5 +1,6 @@
-// What the claims mean by a valid record, and by its size and depth. None of this is compiled. It's
-// kept apart from the code that it judges, and its arithmetic is exact.
+// What the claims mean by a valid value of a schema's nodes, and by its size and depth.
+// records.stet says the same of the user's shapes. None of this is compiled. It's kept apart from
+// the code that it judges, and its arithmetic is exact.
 
 import ../costs { CostModel, Escaping, Frame, Naming, Step }
 import ../shapes { Alphabet, Nesting, TextRule }
