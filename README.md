@@ -97,6 +97,7 @@ Most of these are compared with slow models, on random schemas.
 - What the proofs call a valid record, and its size, are what you'd mean by them. That's tried on real records of up to 400 bytes.
 - The four cost models match their formats, including records, variants and maps of up to 65,536 members. The tests encode JSON's strings and floats with Stet's library, and the rest with encoders of their own.
 - The bound is reached by a real encoded record, once each map's keys are counted at their largest. So it isn't needlessly high. NOTES.md has the other exceptions.
+- A map really has as many possible keys as are counted. It's only proved that it has no more.
 - No responsible path is missing from the causes, each is named once, and each route is one that a valid record can take.
 - Each share of the ranking has the bytes and the occurrences of its path in the largest record, in order.
 - A refusal is of the right kind, and has the right path or size. No proposed limit could be raised on its own, and a schema that fits is left alone.
