@@ -1,8 +1,9 @@
 // Large schemas, which would use up a test's steps if the work grew faster than README.md says.
 
+import random
 import recordsize { Schema }
 import ../costs
-import ../shapes { bytes, case, define, field, record, variant }
+import ../shapes { Case, Shape, bytes, case, define, field, list, record, variant }
 
 test "a proposal for a variant with many cases is quick" {
   // No two cases have the same room left for their body.
@@ -12,4 +13,31 @@ test "a proposal for a variant with many cases is quick" {
 
   proposal = recordsize.propose(Schema.new([define("T", variant(cases))]), costs.cbor(), 10_000)
   expect proposal.changes.map(change => change.to) == List.filled_by(300, at => 9718 - at)
+}
+
+// Gathers some cases into a tree of variants, some of which are in a record or a list.
+fn draw_tree(edit rng: random.Rng, cases: [Case]) -> Shape {
+  if cases.size <= 1 + rng.below(20) { return variant(copy cases) }
+
+  cut = 1 + rng.below(cases.size - 1)
+  (a, b) = (draw_tree(edit rng, cases[..cut]), draw_tree(edit rng, cases[cut..]))
+  choice = variant([case("a", a), case("b", b)])
+  match rng.below(6) {
+    0 => record([field("choice", choice), field("extra", bytes())])
+    1 => list(choice, 1)
+    else => choice
+  }
+}
+
+// The claim on `propose` counts the measurements. Each run is slow, so there are only a few.
+test "a proposal only measures the schema a few times for each limit" {
+  set_time_limit(120s)
+  var rng = random.new(each(0..4))
+
+  // Names of different lengths leave each case a different amount of room.
+  var cases = List.filled_by(160, at => case("x".repeat(at), bytes()))
+  rng.shuffle(edit cases)
+  proposal =
+    recordsize.propose(Schema.new([define("T", draw_tree(edit rng, cases))]), costs.cbor(), 1000)
+  expect recordsize.analyze(proposal.schema, costs.cbor()).fits(1000)
 }
