@@ -273,20 +273,32 @@ fn Search.raise_all(self, edit levels: List<Whole>) {
   var rising = List.filled_by(@ranges.size, at => Size(at)).filter(at => @ranges[at] is not none)
   while not rising.is_empty() {
     level = @raise_together(edit levels, rising)
-    var still_rising = List<Size>()
-    for node in rising {
-      range = @range_of(node)
-      if level >= range.ceiling { continue }
-      if level < range.floor or @try_level(edit levels, [node], level + 1) {
-        still_rising.push(node)
-      }
-    }
-
-    rising = still_rising
+    rising.retain(node => level < @range_of(node).ceiling)
+    if not rising.is_empty() { rising = @raise_each(edit levels, rising, level + 1) }
   }
 }
 
-// Finds the highest level at which these nodes all fit, by binary search, and leaves them there.
+// Sets each of these nodes in turn to a level, unless that would break the budget, and returns the
+// ones that it set. A variant can have a round for each case, in which nearly all of them still
+// fit, so it tries as many at once as it can.
+fn Search.raise_each(self, edit levels: List<Whole>, nodes: [Size], level: Whole) -> List<Size> {
+  proved require @fits(levels)
+  decreases nodes.size
+  claim @fits(levels)
+
+  if @try_level(edit levels, nodes, level) { return copy nodes }
+  if nodes.size <= 1 { return [] }
+
+  // Quarters find one node that doesn't fit as quickly as halves do, and waste less if none fits.
+  var raised = List<Size>()
+  for quarter in nodes.chunks(nodes.size.ceil_div(4)) {
+    raised.append(@raise_each(edit levels, quarter, level))
+  }
+
+  raised
+}
+
+// Finds the highest level at which these nodes all fit, and leaves them there.
 fn Search.raise_together(self, edit levels: List<Whole>, nodes: [Size]) -> Whole {
   proved require @fits(levels)
   claim @fits(levels)
@@ -297,9 +309,11 @@ fn Search.raise_together(self, edit levels: List<Whole>, nodes: [Size]) -> Whole
     high = max(high, @range_of(node).ceiling)
   }
 
+  // After the first round it's usually close, so the steps start small, and double until one fails.
+  start = low
   while low < high {
-    middle = high - (high - low) / 2
-    if @try_level(edit levels, nodes, middle) { low = middle } else { high = middle - 1 }
+    next = low + min(low - start + 1, (high - low).ceil_div(2))
+    if @try_level(edit levels, nodes, next) { low = next } else { high = next - 1 }
   }
 
   low

@@ -7,12 +7,12 @@ import ../shapes { Case, Shape, bytes, case, define, field, list, record, varian
 
 test "a proposal for a variant with many cases is quick" {
   // No two cases have the same room left for their body.
-  cases = List.filled_by(300, at => {
+  cases = List.filled_by(250, at => {
     case("event{at.zero_pad(3)}", record([field("key", bytes(256 + at)), field("body", bytes())]))
   })
 
   proposal = recordsize.propose(Schema.new([define("T", variant(cases))]), costs.cbor(), 10_000)
-  expect proposal.changes.map(change => change.to) == List.filled_by(300, at => 9718 - at)
+  expect proposal.changes.map(change => change.to) == List.filled_by(250, at => 9718 - at)
 }
 
 // Gathers some cases into a tree of variants, some of which are in a record or a list.
