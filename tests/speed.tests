@@ -3,7 +3,9 @@
 import random
 import recordsize { Schema }
 import ../costs
-import ../shapes { Case, Shape, bytes, case, define, field, list, record, variant }
+import ../shapes {
+  Case, Shape, bytes, case, define, field, list, named, nesting, optional, record, variant,
+}
 
 test "a proposal for a variant with many cases is quick" {
   // No two cases have the same room left for their body.
@@ -40,4 +42,14 @@ test "a proposal only measures the schema a few times for each limit" {
   proposal =
     recordsize.propose(Schema.new([define("T", draw_tree(edit rng, cases))]), costs.cbor(), 1000)
   expect recordsize.analyze(proposal.schema, costs.cbor()).fits(1000)
+}
+
+test "a deep recursion is quick to measure when an empty list cuts a cycle inside it" {
+  folder = record([field("file", named("File")), field("link", named("Link"))])
+  file =
+    record([field("links", list(named("Link"), 0)), field("inside", optional(named("Folder")))])
+  link = record([field("target", named("File"))])
+  types = [define("Folder", folder), define("File", file), define("Link", link)]
+  report = recordsize.analyze(Schema.new(types, [nesting(["Folder"], 4000)]), costs.json())
+  expect (report.size, report.depth) == (:overflow, :at_most(3 * 4000 + 1))
 }
