@@ -122,6 +122,11 @@ fn possible_states(
   require links.size == states.size
   claim result.size == states.size and are_possible(nodes, states, links, result)
 
+  // The work is linear, whatever cycles there are: a look at each state, and one more for each
+  // link.
+  tested claim can_complete.calls.size
+    <= links.sum(link => if link is some(children) { 1 + children.size } else { 1 })
+
   var is_possible = List.filled(states.size, false)
   loop {
     var has_changed = false

@@ -1,10 +1,11 @@
-// Large schemas, which would use up a test's steps if the work grew faster than README.md says.
+// Schemas that show whether the work grows faster than README.md says.
 
 import random
 import recordsize { Schema }
 import ../costs
 import ../shapes {
-  Case, Shape, bytes, case, define, field, list, named, nesting, optional, record, variant,
+  Case, Definition, Field, Shape, bytes, case, define, field, list, named, nesting, optional,
+  record, variant,
 }
 
 test "a proposal for a variant with many cases is quick" {
@@ -52,4 +53,30 @@ test "a deep recursion is quick to measure when an empty list cuts a cycle insid
   types = [define("Folder", folder), define("File", file), define("Link", link)]
   report = recordsize.analyze(Schema.new(types, [nesting(["Folder"], 4000)]), costs.json())
   expect (report.size, report.depth) == (:overflow, :at_most(3 * 4000 + 1))
+}
+
+// A type that may hold, or has to hold, itself and those beside it.
+fn draw_tangled(edit rng: random.Rng, at: Int, count: Int) -> Definition {
+  var fields = List<Field>()
+  for other in max(at - 2, 0)..min(at + 3, count) {
+    target = named("T{other}")
+    fields.push(field("f{other}", match rng.below(4) {
+      0 if other < at => target
+      1 if other < at => optional(target)
+      else => list(target, rng.below(8) / 7)
+    }))
+  }
+
+  rng.shuffle(edit fields)
+  define("T{at}", record(fields))
+}
+
+// The claims on `possible_states` and `worst_cases` count the visits.
+test "each state is only visited a few times, however tangled the types are" (seed: u64) {
+  var rng = random.new(seed)
+  count = 2 + rng.below(12)
+  types = List.filled_by(count, at => draw_tangled(edit rng, at, count))
+  schema = Schema.new(types, [nesting(["T0"], 1 + rng.below(3))])
+  report = recordsize.analyze(schema, costs.cbor())
+  expect (report.size is :unbounded) == (report.depth is :unbounded)
 }
