@@ -122,6 +122,12 @@ internal fn Schema.live_graph(self) -> Graph {
   graph_of(@layout.states.size, state => @live_children(state))
 }
 
+// All the states, with live children before their parents unless a record can go around them.
+internal fn Schema.live_order(self) -> List<u32> {
+  // allow(slow-guard): the search visits every state anyway.
+  @live_graph().postorder(List.filled_by(@layout.states.size, state => state))
+}
+
 internal fn graph_of(state_count: Size, children_of: fn(Size) -> List<Size>) -> Graph {
   Graph.filled_by(state_count, (edit edges, state) => {
     for child in children_of(state) { edges.add(child) }

@@ -107,7 +107,7 @@ pub fn Layout.new(
 
   // allow(slow-guard): it only checks the one starting state.
   order = holds.postorder([0])
-  is_possible = possible_states(nodes, found.states, links, order)
+  is_possible = possible_states(nodes, found.states, links, holds.reversed())
   Layout { nodes, nestings, states: found.states, links, order, is_possible }
 }
 
@@ -117,7 +117,7 @@ fn possible_states(
   nodes: [Node],
   states: [State],
   links: [List<Size>?],
-  order: [u32],
+  held_by: Graph,
 ) -> List<Bool> {
   require links.size == states.size
   claim result.size == states.size and are_possible(nodes, states, links, result)
@@ -127,19 +127,30 @@ fn possible_states(
   tested claim can_complete.calls.size
     <= links.sum(link => if link is some(children) { 1 + children.size } else { 1 })
 
+  // A state is looked at once, when enough of its children have been found possible.
+  var awaited = states.map(state => children_needed(nodes[state.node]))
+  var ready = List.filled_by(states.size, at => Size(at)).filter(at => awaited[at] == 0)
   var is_possible = List.filled(states.size, false)
-  loop {
-    var has_changed = false
-    for state in order {
-      if is_possible[state] { continue }
-      if not can_complete(nodes[states[state].node], links[state], is_possible) { continue }
+  while ready.pop() is some(state) {
+    if is_possible[state] { continue }
+    if not can_complete(nodes[states[state].node], links[state], is_possible) { continue }
 
-      proof one_more_is_possible(nodes, states, links, is_possible, state)
-      is_possible[state] = true
-      has_changed = true
+    proof one_more_is_possible(nodes, states, links, is_possible, state)
+    is_possible[state] = true
+    for parent in held_by.successors(state) {
+      awaited[parent] -= 1
+      if awaited[parent] == 0 { ready.push(parent) }
     }
+  }
 
-    if not has_changed { return is_possible }
+  is_possible
+}
+
+fn children_needed(node: Node) -> Int {
+  match node.kind.makeup() {
+    :each_child => node.children.size
+    :one_child => 1
+    :repeated => 0
   }
 }
 

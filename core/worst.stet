@@ -27,10 +27,18 @@ pub fn worst_cases(schema: Schema, model: CostModel) -> List<Worst?> {
 
   var table =
     schema.layout.is_possible.map(is_possible => if is_possible { some(endless) } else { none })
-  loop {
-    for state in schema.layout.order { table[state] = worst_case(schema, model, table, state) }
-    if is_settled(schema, model, table) { return table }
+  rework(schema, model, edit table, schema.layout.order)
+
+  // The layout's order may be wrong on a cycle that no record can follow, as through an empty list.
+  while not is_settled(schema, model, table) {
+    rework(schema, model, edit table, schema.live_order())
   }
+
+  table
+}
+
+fn rework(schema: Schema, model: CostModel, edit table: List<Worst?>, order: [u32]) {
+  for state in order { table[state] = worst_case(schema, model, table, state) }
 }
 
 pub fn worst_record(table: [Worst?]) -> Worst {
