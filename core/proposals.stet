@@ -67,9 +67,6 @@ pub fn propose(schema: Schema, model: CostModel, budget: Whole, needs: [Need]) -
     not minimums_fit(schema, model, budget, needs)
   }
 
-  // Measuring the whole schema is what takes the time.
-  tested claim worst.size_bound.calls.size <= most_measurements(schema, budget, needs)
-
   for need in needs { check_need(schema, need) }
   if not minimums_fit(schema, model, budget, needs) {
     fail why_not(at_minimums(schema, needs), model)
@@ -367,19 +364,6 @@ pub spec fn always_fits(schema: Schema, model: CostModel, budget: Int) -> Bool {
   every record: Value {
     if schema.accepts(record) { schema.size_of(record, model) <= budget }
   }
-}
-
-// Each limit may take two searches: one among the numbers, and one among the other limits.
-spec fn most_measurements(schema: Schema, budget: Whole, needs: [Need]) -> Int {
-  limits = schema.layout.nodes.count(node => has_limit(node.kind))
-  numbers = schema.node_limits.map(limit => limit else budget) + needs.map(need => need.minimum)
-  (limits + 1) * 2 * (bits_in(numbers.max() else 0) + bits_in(limits) + 3)
-}
-
-spec fn bits_in(number: Int) -> Int {
-  decreases number
-
-  if number <= 0 { 0 } else { 1 + bits_in(number / 2) }
 }
 
 // Only limits have changed, and none has been raised or removed.

@@ -122,11 +122,6 @@ fn possible_states(
   require links.size == states.size
   claim result.size == states.size and are_possible(nodes, states, links, result)
 
-  // The work is linear, whatever cycles there are: a look at each state, and one more for each
-  // link.
-  tested claim can_complete.calls.size
-    <= links.sum(link => if link is some(children) { 1 + children.size } else { 1 })
-
   // A state is looked at once, when enough of its children have been found possible.
   var awaited = states.map(state => children_needed(nodes[state.node]))
   var ready = List.filled_by(states.size, at => Size(at)).filter(at => awaited[at] == 0)

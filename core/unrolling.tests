@@ -1,4 +1,5 @@
 import ../shapes { Definition, define, field, list, named, nesting, record }
+import ../tests/samples
 import ./outlines { Outline }
 
 fn layout_of(definitions: [Definition], nestings: [Nesting], max_states: Whole? = none) -> Layout {
@@ -46,4 +47,15 @@ test "types that hold each other can share a limit" {
 test "max_states stops a schema that would unroll for too long" {
   endless = [nesting(["Tree"], Int.max_value())]
   expect layout_of([holder("Tree", ["Tree"])], endless, 1000) fails :too_many_states(1000)
+}
+
+fn tangled_layout(seed: u64) -> Layout {
+  tested claim if succeeds { can_complete.calls.size <= result.states.size }
+
+  sample = samples.draw_tangled(seed)
+  layout_of(sample.definitions, sample.nestings)
+}
+
+test "each state is only looked at once, however tangled the types are" (seed: u64) {
+  expect tangled_layout(seed).is_possible[0]
 }

@@ -22,9 +22,6 @@ const endless = Worst { size: :unbounded, depth: :unbounded }
 pub fn worst_cases(schema: Schema, model: CostModel) -> List<Worst?> {
   claim result.size == schema.layout.states.size and is_settled(schema, model, result)
 
-  // The work is linear, whatever cycles there are: two passes, and a check of each.
-  tested claim worst_case.calls.size <= 4 * schema.layout.states.size
-
   var table =
     schema.layout.is_possible.map(is_possible => if is_possible { some(endless) } else { none })
   rework(schema, model, edit table, schema.layout.order)

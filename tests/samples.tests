@@ -2,7 +2,7 @@
 
 import random
 import recordsize { Schema }
-import ../shapes { Alphabet, Definition, Nesting, Shape, Unit, case, define, field, nesting }
+import ../shapes { Alphabet, Definition, Field, Nesting, Shape, Unit, case, define, field, nesting }
 
 pub data Sample { definitions: List<Definition>, nestings: List<Nesting> }
 
@@ -67,6 +67,29 @@ pub fn draw(seed: u64, count: Size) -> List<Sample> {
   }
 
   drawn
+}
+
+// Returns a row of types that each hold themselves and those beside them. Most of the cycles are
+// cut by an empty list, and a type may have to hold one that's before it.
+pub fn draw_tangled(seed: u64) -> Sample {
+  var rng = random.new(seed), definitions = List<Definition>()
+  count = 2 + rng.below(12)
+  for at in 0..count {
+    var fields = List<Field>()
+    for other in max(at - 2, 0)..min(at + 3, count) {
+      target = shapes.named("T{other}")
+      fields.push(field("f{other}", match rng.below(4) {
+        0 if other < at => target
+        1 if other < at => shapes.optional(target)
+        else => shapes.list(target, if rng.below(8) == 0 { 1 } else { 0 })
+      }))
+    }
+
+    rng.shuffle(edit fields)
+    definitions.push(define("T{at}", shapes.record(fields)))
+  }
+
+  Sample { definitions, nestings: [nesting(["T0"], 1 + rng.below(3))] }
 }
 
 pub fn Sample.schema(self) -> Schema { Schema.new(@definitions, @nestings) }

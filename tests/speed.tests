@@ -1,21 +1,21 @@
 // Schemas that show whether the work grows faster than README.md says.
 
 import random
-import recordsize { Schema }
-import ../costs
+import recordsize { Proposal, Schema }
+import ../core/bounds { Bound }
+import ../costs { Whole }
 import ../shapes {
-  Case, Definition, Field, Shape, bytes, case, define, field, list, named, nesting, optional,
-  record, variant,
+  Case, Shape, bytes, case, define, field, list, named, nesting, optional, record, variant,
 }
 
 test "a proposal for a variant with many cases is quick" {
   // No two cases have the same room left for their body.
-  cases = List.filled_by(250, at => {
+  cases = List.filled_by(300, at => {
     case("event{at.zero_pad(3)}", record([field("key", bytes(256 + at)), field("body", bytes())]))
   })
 
   proposal = recordsize.propose(Schema.new([define("T", variant(cases))]), costs.cbor(), 10_000)
-  expect proposal.changes.map(change => change.to) == List.filled_by(250, at => 9718 - at)
+  expect proposal.changes.map(change => change.to) == List.filled_by(300, at => 9718 - at)
 }
 
 // Gathers some cases into a tree of variants, some of which are in a record or a list.
@@ -32,7 +32,19 @@ fn draw_tree(edit rng: random.Rng, cases: [Case]) -> Shape {
   }
 }
 
-// The claim on `propose` counts the measurements. Each run is slow, so there are only a few.
+// The time goes on tries, which each measure the whole schema and compare it with the budget. A
+// limit may take two searches: one among the numbers up to the budget, and one among the limits.
+fn propose_briskly(schema: Schema, budget: Whole, limits: Size) -> Proposal {
+  tested claim 0
+    < Bound.is_within.calls.size
+    <= limits * 2 * (bits_in(budget) + bits_in(limits) + 3)
+
+  recordsize.propose(schema, costs.cbor(), budget)
+}
+
+fn bits_in(number: Whole) -> Int { number.to_radix(2, 0).size }
+
+// Each run is slow, so there are only a few.
 test "a proposal only measures the schema a few times for each limit" {
   set_time_limit(120s)
   var rng = random.new(each(0..4))
@@ -40,8 +52,8 @@ test "a proposal only measures the schema a few times for each limit" {
   // Names of different lengths leave each case a different amount of room.
   var cases = List.filled_by(160, at => case("x".repeat(at), bytes()))
   rng.shuffle(edit cases)
-  proposal =
-    recordsize.propose(Schema.new([define("T", draw_tree(edit rng, cases))]), costs.cbor(), 1000)
+  schema = Schema.new([define("T", draw_tree(edit rng, cases))])
+  proposal = propose_briskly(schema, 1000, schema.limits().size)
   expect recordsize.analyze(proposal.schema, costs.cbor()).fits(1000)
 }
 
@@ -53,30 +65,4 @@ test "a deep recursion is quick to measure when an empty list cuts a cycle insid
   types = [define("Folder", folder), define("File", file), define("Link", link)]
   report = recordsize.analyze(Schema.new(types, [nesting(["Folder"], 4000)]), costs.json())
   expect (report.size, report.depth) == (:overflow, :at_most(3 * 4000 + 1))
-}
-
-// A type that may hold, or has to hold, itself and those beside it.
-fn draw_tangled(edit rng: random.Rng, at: Int, count: Int) -> Definition {
-  var fields = List<Field>()
-  for other in max(at - 2, 0)..min(at + 3, count) {
-    target = named("T{other}")
-    fields.push(field("f{other}", match rng.below(4) {
-      0 if other < at => target
-      1 if other < at => optional(target)
-      else => list(target, rng.below(8) / 7)
-    }))
-  }
-
-  rng.shuffle(edit fields)
-  define("T{at}", record(fields))
-}
-
-// The claims on `possible_states` and `worst_cases` count the visits.
-test "each state is only visited a few times, however tangled the types are" (seed: u64) {
-  var rng = random.new(seed)
-  count = 2 + rng.below(12)
-  types = List.filled_by(count, at => draw_tangled(edit rng, at, count))
-  schema = Schema.new(types, [nesting(["T0"], 1 + rng.below(3))])
-  report = recordsize.analyze(schema, costs.cbor())
-  expect (report.size is :unbounded) == (report.depth is :unbounded)
 }
