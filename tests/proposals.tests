@@ -41,6 +41,17 @@ test "a field is only emptied if a need of 0 allows it" {
     == "T.a: 10 -> 1, T.b: 200 -> 0, T.c: no limit -> 1"
 }
 
+test "a text that counts bytes keeps room for one of its letters" {
+  faces = Schema.new([define("T", text(40, :utf8_bytes, :only("😀€")))])
+  expect proposed(faces, 3) == "with every limit at its minimum, a record can still take 4 bytes"
+  expect proposed(faces, 4) == "T: 40 -> 3"
+  expect proposed(faces, 3, [need("T", each(0, 1))]) == "T: 40 -> 2"
+
+  key = text(40, :utf8_bytes, :only("абв"))
+  expect proposed(Schema.new([define("T", map(key, null(), 9))]), 4)
+    == "with every limit at its minimum, a record can still take 5 bytes"
+}
+
 test "a need has to name a limit, and be within it" {
   expect proposed(three_fields(), 1000, [need("T.d", 1)])
     == "T.d isn't the path of a text, bytes, a list or a map"
