@@ -69,6 +69,9 @@ pub fn propose(schema: Schema, model: CostModel, budget: Whole, needs: [Need] = 
     every stated in needs { proposals.meets(result.schema, stated) }
   }
 
+  // Nothing that has no stated need is cut so far that it has to be empty.
+  claim if succeeds { proposals.empties_nothing(schema, result.schema, needs) }
+
   // No limit is looser than it was, and nothing else has changed.
   claim if succeeds { proposals.is_tightening(schema, result.schema) }
 

@@ -10,10 +10,10 @@ import ../costs { CostModel }
 import ./bounds { Bound, Whole }
 import ./causes { Cause, causes_in }
 import ./keys
-import ./outlines { Node, key_of }
+import ./outlines { Kind, Node, key_of }
 import ./reports { report_on }
 import ./schemas { Schema }
-import ./values { Value, has_limit, is_limited_at }
+import ./values { Value, has_limit, is_in, is_limited_at, units_in }
 import ./worst
 
 // The least that a path's length or count limit may be.
@@ -56,6 +56,7 @@ pub fn propose(schema: Schema, model: CostModel, budget: Whole, needs: [Need]) -
   claim if succeeds { always_fits(result.schema, model, budget) }
   claim if succeeds { is_tightening(schema, result.schema) }
   claim if succeeds { are_the_changes(result.changes, schema, result.schema) }
+  claim if succeeds { empties_nothing(schema, result.schema, needs) }
   claim if succeeds {
     every need in needs { meets(result.schema, need) }
   }
@@ -370,6 +371,24 @@ pub spec fn always_fits(schema: Schema, model: CostModel, budget: Int) -> Bool {
 pub spec fn is_tightening(before: Schema, after: Schema) -> Bool {
   identical(after.layout, before.layout) and every at, limit in before.node_limits {
     if limit is some(was) { after.node_limits[at] is some(now) and now <= was } else { true }
+  }
+}
+
+// Where no need is stated, a limit that had room for something still has.
+pub spec fn empties_nothing(before: Schema, after: Schema, needs: [Need]) -> Bool {
+  after.node_limits.size == before.node_limits.size and every at, node in before.layout.nodes {
+    (any need in needs { is_about(need, node) })
+      or not has_room(node.kind, before.node_limits[at])
+      or has_room(node.kind, after.node_limits[at])
+  }
+}
+
+// Whether a limit lets in a character of a text's alphabet, or else a byte, an item or an entry.
+spec fn has_room(kind: Kind, limit: Int?) -> Bool {
+  most = limit else return true
+  :text(rule) = kind else return most >= 1
+  any letter: Char {
+    is_in(rule.alphabet, letter) and units_in(rule, letter) <= most
   }
 }
 
