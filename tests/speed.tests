@@ -1,9 +1,9 @@
-// Schemas that show whether the work grows faster than README.md says.
+// Large schemas, which would use up a test's steps if the work grew faster than README.md says.
+// `set_time_limit` would take that limit away.
 
 import random
-import recordsize { Proposal, Schema }
-import ../core/bounds { Bound }
-import ../costs { Whole }
+import recordsize { Schema }
+import ../costs
 import ../shapes {
   Case, Shape, bytes, case, define, field, list, named, nesting, optional, record, variant,
 }
@@ -32,28 +32,15 @@ fn draw_tree(edit rng: random.Rng, cases: [Case]) -> Shape {
   }
 }
 
-// The time goes on tries, which each measure the whole schema and compare it with the budget. A
-// limit may take two searches: one among the numbers up to the budget, and one among the limits.
-fn propose_briskly(schema: Schema, budget: Whole, limits: Size) -> Proposal {
-  tested claim 0
-    < Bound.is_within.calls.size
-    <= limits * 2 * (bits_in(budget) + bits_in(limits) + 3)
-
-  recordsize.propose(schema, costs.cbor(), budget)
-}
-
-fn bits_in(number: Whole) -> Int { number.to_radix(2, 0).size }
-
 // Each run is slow, so there are only a few.
-test "a proposal only measures the schema a few times for each limit" {
-  set_time_limit(120s)
+test "a proposal is quick however its cases are arranged" {
   var rng = random.new(each(0..4))
 
   // Names of different lengths leave each case a different amount of room.
-  var cases = List.filled_by(160, at => case("x".repeat(at), bytes()))
+  var cases = List.filled_by(260, at => case("x".repeat(at), bytes()))
   rng.shuffle(edit cases)
   schema = Schema.new([define("T", draw_tree(edit rng, cases))])
-  proposal = propose_briskly(schema, 1000, schema.limits().size)
+  proposal = recordsize.propose(schema, costs.cbor(), 1000)
   expect recordsize.analyze(proposal.schema, costs.cbor()).fits(1000)
 }
 
