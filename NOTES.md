@@ -2,7 +2,7 @@
 
 ## Open questions
 - SPEC.md asks for "length and count limits". Should a proposal also change how deep a recursive type may nest? For now it doesn't: if recursion alone leaves a record unbounded, it says where, and the designer sets the limit.
-- SPEC.md doesn't say what a limit may be cut to when no minimum is stated for it. For now that's 1, so that no field is emptied unless a minimum of 0 allows it.
+- SPEC.md doesn't say what a limit may be cut to when no minimum is stated for it. For now that's one character, byte, item or entry, so that no field is emptied unless a stated minimum allows it. In a text that counts UTF-8 bytes, one character is its alphabet's shortest.
 - When is a map with no count limit unbounded? Its keys have to differ, so limited keys always run out in the end. For now they count as endless if there are more than 2^63 - 1, as with `integer()` or `text(20)`, so that the map is named as a cause. With fewer, the size is a number or an overflow.
 - Rule 6 is judged by the bound, which can be a little high in the three cases below. So a budget that real records would only just meet can be refused. Should the bound be exact there?
 

@@ -67,7 +67,7 @@ model.escaping.escapes['<'] = 6
 - `causes`: if the size is unbounded, every path that's responsible, with a route to it from the root.
 
 ## Proposals
-`propose(schema, model, budget, needs)` returns the changed limits, and a schema that has them. It cuts the largest limits first, down to a common level, and stops each at its need, or at 1 if it has none. So state a need for anything that mustn't shrink, such as an id. A need for a map's count also keeps its keys long enough for that many to differ. It fails with a `Refusal` if the minimums don't fit, if a need is more than the schema allows or names no limit, or if a recursion needs a nesting limit.
+`propose(schema, model, budget, needs)` returns the changed limits, and a schema that has them. It cuts the largest limits first, down to a common level, and stops each at its need, or if it has none, at one character, byte, item or entry. So state a need for anything that mustn't shrink, such as an id. A need for a map's count also keeps its keys long enough for that many to differ. It fails with a `Refusal` if the minimums don't fit, if a need is more than the schema allows or names no limit, or if a recursion needs a nesting limit.
 
 ## Time and memory
 Analysis is about linear in the schema's size times its nesting limits: a million fields, or a million levels, take about two seconds and up to 1 GB. Types that hold each other multiply their separate nesting limits, so have them share one. If the limits come from someone else, pass `max_states` to `Schema.new`, which then fails instead of running on. A proposal is quadratic: about half a second for 1,000 fields, and ten seconds for 5,000.
@@ -81,7 +81,7 @@ Two rules are proved from the shapes that you write to the answer that you get, 
 
 The rest are about any `Schema`, including one from `with_limit` or a proposal. They use the valid values of core/values.stet, which are proved to include every valid record. The reverse isn't proved.
 - The bound holds for those too, and so does the budget for a proposal's own schema. If `report.fits(budget)`, no valid record is over that budget.
-- No proposed limit is below a stated minimum, or looser than it was. A map keeps enough possible keys for its minimum. The list of changes has exactly the limits that differ.
+- No proposed limit is below a stated minimum, or looser than it was. A map keeps enough possible keys for its minimum. Nothing that has no stated need is cut so far that it has to be empty. The list of changes has exactly the limits that differ.
 - You get a proposal exactly when the schema allows your needs, and its bound fits the budget with every limit at its minimum. The budget is only blamed if that bound doesn't fit. This is about the bound: how close that is to a real record is only tested.
 - If a text, bytes or a list is a cause, a valid record can make it as long as you like. If a map is, it has no count limit, more than 2^63 - 1 possible keys, and an entry in some valid record. If a recursion is, some valid record follows it. That it can repeat without end is only tested.
 - `limits` lists each limit and nothing else. `with_limit` sets one limit at that path and changes nothing else, and only returns none if there isn't one.

@@ -58,7 +58,7 @@ pub fn analyze(schema: Schema, model: CostModel) -> Report {
 pub fn need(path: Str, minimum: Whole) -> Need { Need { path, minimum } }
 
 // Tightens length and count limits until every valid record fits a budget of bytes. The largest
-// limits are cut first. One that has no stated need may be cut to 1.
+// limits are cut first. One that has no stated need may be cut to one character, byte or item.
 pub fn propose(schema: Schema, model: CostModel, budget: Whole, needs: [Need] = []) -> Proposal
     fails Refusal {
   // Every record that's valid under the proposed limits fits the budget.

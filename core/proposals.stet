@@ -7,6 +7,7 @@
 part proofs/proposals
 
 import ../costs { CostModel }
+import ../shapes { Alphabet }
 import ./bounds { Bound, Whole }
 import ./causes { Cause, causes_in }
 import ./keys
@@ -48,9 +49,6 @@ Refusal is Shown {
   }
 }
 
-// A limit that nobody stated a need for isn't cut below this, since 0 would remove its field.
-const default_minimum = 1
-
 pub fn propose(schema: Schema, model: CostModel, budget: Whole, needs: [Need]) -> Proposal
     fails Refusal {
   claim if succeeds { always_fits(result.schema, model, budget) }
@@ -73,15 +71,15 @@ pub fn propose(schema: Schema, model: CostModel, budget: Whole, needs: [Need]) -
     fail why_not(at_minimums(schema, needs), model)
   }
 
-  all_needs = needs + key_needs(schema, needs)
-  search = Search { schema, model, budget, ranges: ranges_for(schema, budget, all_needs) }
+  implied = key_needs(schema, needs)
+  search = Search { schema, model, budget, ranges: ranges_for(schema, budget, needs, implied) }
   var levels = List.filled(search.ranges.size, Whole(0))
   if not search.fits(levels) { panic("the limits that have no range can't change the size") }
 
   search.raise_all(edit levels)
   tightened = search.without_idle_limits(search.schema_at(levels))
   prove every need in needs { meets(tightened, need) } by {
-    need_is_met(schema, tightened, all_needs, need)
+    need_is_met(schema, tightened, needs + implied, need)
   }
 
   Proposal { changes: changes_between(schema, tightened), schema: tightened }
@@ -130,10 +128,7 @@ fn key_needs(schema: Schema, needs: [Need]) -> List<Need> {
 
       key = nodes[key_of(nodes, node) else continue]
       :text(rule) = key.kind else continue
-
-      // A need of 0 would let the keys be emptied, which only the user may allow.
-      length = keys.shortest_length(rule, need.minimum)
-      if length > 0 { implied.push(Need { path: key.path, minimum: length }) }
+      implied.push(Need { path: key.path, minimum: keys.shortest_length(rule, need.minimum) })
     }
   }
 
@@ -159,10 +154,10 @@ fn at_minimums(schema: Schema, needs: [Need]) -> Schema {
     }
   }
 
-  all_needs = needs + key_needs(schema, needs)
+  implied = key_needs(schema, needs)
   node_limits = List.filled_by(schema.node_limits.size, at => {
     (node, limit) = (schema.layout.nodes[at], schema.node_limits[at])
-    if node.kind.takes_limit() { some(floor_for(node, limit, all_needs)) } else { limit }
+    if node.kind.takes_limit() { some(floor_for(node, limit, needs, implied)) } else { limit }
   })
 
   Schema { ..schema, node_limits }
@@ -178,36 +173,60 @@ fn why_not(smallest: Schema, model: CostModel) -> Refusal {
 data Range { floor: Whole, ceiling: Whole } where floor <= ceiling
 
 // Returns each node's range, or none if it has no limit that could matter.
-fn ranges_for(schema: Schema, budget: Whole, needs: [Need]) -> List<Range?> {
+fn ranges_for(schema: Schema, budget: Whole, needs: [Need], implied: [Need]) -> List<Range?> {
   claim result.size == schema.node_limits.size
   claim every at, found in result {
     if found is some(range) {
-      is_allowed(range, schema.layout.nodes[at], schema.node_limits[at], needs)
+      is_allowed(range, schema.layout.nodes[at], schema.node_limits[at], needs + implied)
+        and keeps_room(schema.layout.nodes[at], schema.node_limits[at], range.floor, needs)
     }
   }
 
   matters = limits_that_matter(schema)
   List.filled_by(schema.node_limits.size, at => {
     if matters[at] {
-      some(range_for(schema.layout.nodes[at], schema.node_limits[at], budget, needs))
+      some(range_for(schema.layout.nodes[at], schema.node_limits[at], budget, needs, implied))
     } else {
       none
     }
   })
 }
 
-fn range_for(node: Node, limit: Whole?, budget: Whole, needs: [Need]) -> Range {
-  claim is_allowed(result, node, limit, needs)
+fn range_for(node: Node, limit: Whole?, budget: Whole, needs: [Need], implied: [Need]) -> Range {
+  claim is_allowed(result, node, limit, needs + implied)
+  claim keeps_room(node, limit, result.floor, needs)
 
-  floor = floor_for(node, limit, needs)
+  floor = floor_for(node, limit, needs, implied)
 
   // Unless its items are free, nothing that's longer than the budget can fit it.
   Range { floor, ceiling: limit else max(budget, floor) }
 }
 
-fn floor_for(node: Node, limit: Whole?, needs: [Need]) -> Whole {
-  floor = stated_minimum(node, needs) else default_minimum
+// Only the user's own needs can let a field be emptied, and not those that they imply.
+fn floor_for(node: Node, limit: Whole?, needs: [Need], implied: [Need]) -> Whole {
+  own = stated_minimum(node, needs) else default_minimum(node)
+  floor = max(own, stated_minimum(node, implied) else 0)
   min(floor, limit else floor)
+}
+
+// A limit that nobody stated a need for isn't cut below this, since less would remove its field.
+fn default_minimum(node: Node) -> Whole {
+  claim has_room(node.kind, result) and not has_room(node.kind, result - 1)
+
+  :text(rule) = node.kind else return 1
+  letter = shortest_letter(rule.alphabet)
+  if rule.unit is :characters { 1 } else { letter.utf8_size() }
+}
+
+fn shortest_letter(alphabet: Alphabet) -> Char {
+  claim is_in(alphabet, result)
+  claim every other: Char {
+    not is_in(alphabet, other) or result.utf8_size() <= other.utf8_size()
+  }
+
+  :only(listed) = alphabet else return 'a'
+  listed.char_list().min_by(letter => letter.utf8_size())
+    else panic("Schema.new refuses an empty alphabet")
 }
 
 fn stated_minimum(node: Node, needs: [Need]) -> Whole? {
@@ -377,10 +396,14 @@ pub spec fn is_tightening(before: Schema, after: Schema) -> Bool {
 // Where no need is stated, a limit that had room for something still has.
 pub spec fn empties_nothing(before: Schema, after: Schema, needs: [Need]) -> Bool {
   after.node_limits.size == before.node_limits.size and every at, node in before.layout.nodes {
-    (any need in needs { is_about(need, node) })
-      or not has_room(node.kind, before.node_limits[at])
-      or has_room(node.kind, after.node_limits[at])
+    keeps_room(node, before.node_limits[at], after.node_limits[at], needs)
   }
+}
+
+spec fn keeps_room(node: Node, before: Int?, after: Int?, needs: [Need]) -> Bool {
+  (any need in needs { is_about(need, node) })
+    or not has_room(node.kind, before)
+    or has_room(node.kind, after)
 }
 
 // Whether a limit lets in a character of a text's alphabet, or else a byte, an item or an entry.
@@ -441,7 +464,7 @@ spec fn is_called_for(nodes: [Node], needs: [Need], node: Node, limit: Int) -> B
     or (any length: Whole {
       is_key_minimum(nodes, needs, node.path, length) and limit <= length
     })
-    or (limit <= 1 and not any need in needs { is_about(need, node) })
+    or (not has_room(node.kind, limit - 1) and not any need in needs { is_about(need, node) })
 }
 
 // The keys at this path have to be this long, for their map to have the entries that it needs.

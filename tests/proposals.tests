@@ -132,15 +132,18 @@ fn needed(needs: [Need], path: Str) -> Int? {
   needs.filter(stated => stated.path == path).map(stated => stated.minimum).max()
 }
 
-fn minimum(needs: [Need], path: Str, limit: Int?) -> Int {
-  needed(needs, path) else min(1, limit else 1)
+fn minimum(needs: [Need], path: Str, shape: Shape) -> Int {
+  // A text has to be this long before it can be anything but "".
+  var least = 1
+  while shape is :text(rule, _) and not has_keys(:text(rule, least), 2) { least += 1 }
+  needed(needs, path) else min(least, samples.limit_of(shape) else least)
 }
 
 fn at_minimum(needs: [Need], shape: Shape, path: Str) -> Shape {
-  least = minimum(needs, path, samples.limit_of(shape))
+  least = minimum(needs, path, shape)
   var smallest = samples.with_limit(shape, least)
   if smallest is :map(:text(rule, declared), item, count) {
-    var length = minimum(needs, "{path}[key]", declared)
+    var length = minimum(needs, "{path}[key]", :text(rule, declared))
     while not has_keys(:text(rule, length), needed(needs, path) else 0) { length += 1 }
     return :map(:text(rule, length), item, count)
   }
@@ -194,10 +197,19 @@ fn draw_needs(edit rng: random.Rng, sample: Sample) -> List<Need> {
   needs
 }
 
+// Each of a sample's alphabets has a letter of one byte. This takes that out of one of them.
+fn with_wide_letters(sample: Sample) -> Sample {
+  sample.rewritten((shape, _) => match shape {
+    :text(rule, limit) if rule.alphabet is :only("a€") => text(limit, rule.unit, :only("€é"))
+    else => shape
+  })
+}
+
 test "a proposal fits, keeps the needs and wastes nothing, or is rightly refused" (seed: u64) {
   set_time_limit(120s)
   var rng = random.new(seed)
-  for sample in samples.draw(seed, 10) {
+  for drawn in samples.draw(seed, 10) {
+    sample = if rng.below(2) == 0 { drawn } else { with_wide_letters(drawn) }
     (schema, budget) = (sample.schema(), rng.below(1 << rng.below(14)))
     model = if rng.below(2) == 0 { costs.json() } else { costs.message_pack() }
     needs = draw_needs(edit rng, sample)
@@ -214,7 +226,11 @@ test "a proposal fits, keeps the needs and wastes nothing, or is rightly refused
     for change in proposal.changes {
       expect schema.limits().has(recordsize.Limit { path: change.path, max: change.from })
       expect change.to < (change.from else Int.max_value())
-      expect change.to >= minimum(needs, change.path, change.from)
+      expect sample.places().all(place => {
+        place.path != change.path
+          or not samples.takes_limit(place.shape)
+          or change.to >= minimum(needs, place.path, place.shape)
+      })
 
       looser = with_limit(proposal.schema, change.path, change.to + 1)
       expect not recordsize.analyze(looser, model).fits(budget)

@@ -6,7 +6,7 @@ spec fn has_key_needs(nodes: [Node], need: Need, implied: [Need]) -> Bool {
     if is_about(need, node)
         and key_of(nodes, node) is some(key)
         and nodes[key].kind is :text(rule) {
-      keys.is_shortest(rule, need.minimum, 0) or any other in implied {
+      any other in implied {
         other.path == nodes[key].path and keys.is_shortest(rule, need.minimum, other.minimum)
       }
     } else {
