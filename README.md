@@ -70,7 +70,11 @@ model.escaping.escapes['<'] = 6
 `propose(schema, model, budget, needs)` returns the changed limits, and a schema that has them. It cuts the largest limits first, down to a common level, and stops each at its need, or if it has none, at one character, byte, item or entry. So state a need for anything that mustn't shrink, such as an id. A need for a map's count also keeps its keys long enough for that many to differ. It fails with a `Refusal` if the minimums don't fit, if a need is more than the schema allows or names no limit, or if a recursion needs a nesting limit.
 
 ## Time and memory
-Analysis is about linear in the schema's size times its nesting limits: a million fields, or a million levels, take about two seconds and up to 1 GB. Types that hold each other multiply their separate nesting limits, so have them share one. If the limits come from someone else, pass `max_states` to `Schema.new`, which then fails instead of running on. A proposal is quadratic: about half a second for 1,000 fields, and ten seconds for 5,000.
+Analysis is about linear in the schema's size times its levels of nesting: a million fields, or a million levels, take about two seconds and up to 1 GB. Each cause has its whole route, so a chain of thousands of unbounded types takes more.
+
+Have types share a nesting limit where you can. Those that hold each other multiply their separate limits, and every limit adds to the cost of every field: 2,000 types take 1.4 GB with a limit each, and 13 MB if they share one. If the nestings come from someone else, limit how many there are, and pass `max_states` to `Schema.new`, which then fails instead of running on.
+
+A proposal is about quadratic. For a record, 1,000 fields take a quarter of a second, and 5,000 take seven seconds. If they're spread over a variant's cases, it takes about five times as long.
 
 ## What's proved
 These hold for any cost model, whenever the call returns.
@@ -79,10 +83,10 @@ Two rules are proved from the shapes that you write to the answer that you get, 
 - No valid record is larger or deeper than a number that `analyze` reports. So overflow can't make a bound look small.
 - If you make a proposal's changes to your definitions, every valid record fits the budget.
 
-The rest are about any `Schema`, including one from `with_limit` or a proposal. They use the valid values of core/values.stet, which are proved to include every valid record. The reverse isn't proved.
+The rest are about any `Schema`, including one from `with_limit` or a proposal. They use a second definition of a valid record, in core/values.stet. It's proved to allow every record that the first does, but not that it allows no others, which the rule on causes relies on.
 - The bound holds for those too, and so does the budget for a proposal's own schema. If `report.fits(budget)`, no valid record is over that budget.
 - No proposed limit is below a stated minimum, or looser than it was. A map keeps enough possible keys for its minimum. Nothing that has no stated need is cut so far that it has to be empty. The list of changes has exactly the limits that differ.
-- You get a proposal exactly when the schema allows your needs, and its bound fits the budget with every limit at its minimum. The budget is only blamed if that bound doesn't fit. This is about the bound: how close that is to a real record is only tested.
+- You get a proposal exactly when each need is within its own limit (and a map's possible keys), and the bound fits the budget with every limit at its minimum. The budget is only blamed if that bound doesn't fit. This is about the bound: how close that is to a real record is only tested.
 - If a text, bytes or a list is a cause, a valid record can make it as long as you like. If a map is, it has no count limit, more than 2^63 - 1 possible keys, and an entry in some valid record. If a recursion is, some valid record follows it. That it can repeat without end is only tested.
 - `limits` lists each limit and nothing else. `with_limit` sets one limit at that path and changes nothing else, and only returns none if there isn't one.
 
@@ -100,5 +104,6 @@ Most of these are compared with slow models, on random schemas.
 - A map really has as many possible keys as are counted. It's only proved that it has no more.
 - No responsible path is missing from the causes, each is named once, and each route is one that a valid record can take.
 - Each share of the ranking has the bytes and the occurrences of its path in the largest record, in order.
-- A refusal is of the right kind, and has the right path or size. No proposed limit could be raised on its own, and a schema that fits is left alone.
+- A refusal is of the right kind, and has the right path or size. No proposed limit could be raised on its own, except that a missing one stops at the budget. A schema that fits is left alone.
 - No two limits share a path, and `Schema.new` only says that there's no valid record if there's none.
+- The work grows no faster than is said above, on wide variants, deep recursions and types that hold each other.
