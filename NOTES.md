@@ -1,23 +1,23 @@
 # Notes
 
 ## Open questions
-- SPEC.md asks for "length and count limits". Should a proposal also change how deep a recursive type may nest? For now it doesn't: if recursion alone leaves a record unbounded, it says where, and the designer sets the limit.
-- SPEC.md doesn't say what a limit may be cut to when no minimum is stated for it. For now that's one character, byte, item or entry, so that no field is emptied unless a stated minimum allows it. In a text that counts UTF-8 bytes, one character is its alphabet's shortest.
-- When is a map with no count limit unbounded? Its keys have to differ, so limited keys always run out in the end. For now they count as endless if there are more than 2^63 - 1, as with `integer()` or `text(20)`, so that the map is named as a cause. With fewer, the size is a number or an overflow.
-- Rule 6 is judged by the bound, which can be too high in the three cases below. So a budget that every real record meets can be refused. It matters most for a map that uses nearly all of its keys: in JSON, `map(integer(0, 1000), integer(0, 9))` has a bound of 9,010 bytes, and its largest record has 7,900. With 128 keys of `text(1, alphabet: :ascii)`, it's 1,409 and 911. Should the bound be exact there?
-- Should a need be refused if no valid record can use it? For now it's only compared with its own limit, and a map's keys. So it's accepted for a definition that the root never reaches, inside a list whose limit is 0, or for a list whose items a nesting limit rules out.
-- Should `max_states` cap memory too? Each state keeps a count for every nesting limit, so for now a caller who takes nestings from a stranger also has to limit how many there are. With 1,000 of them, 100,000 states take 1.6 GB.
+None.
 
 ## Rules that must always hold
 1. No valid record is larger or deeper than the bound that I was given.
 2. A size that's too big to count is never shown as a small one.
 3. If my record is unbounded, I'm told a path that's really responsible.
-4. With the proposed limits, every valid record fits my budget.
-5. No proposed limit is below a minimum that I stated, or looser than the one that I had.
-6. I'm only told that my budget can't be met if my minimums don't fit it.
+4. With all of the proposed changes made, nesting included, every valid record fits my budget.
+5. No proposed limit, nesting included, is below a minimum that I stated, or looser than the one that I had.
+6. I'm only told that my budget can't be met if my minimums don't fit it. That's judged by the bound, with the nesting limits that I let be lowered at their fewest levels.
+7. With steps, every changed length or count is a step or its minimum.
+8. Steps and sparing never turn a proposal into a refusal.
 
 ## Other rules
 - A bound can be too high in three cases. A map's keys are all counted at their largest, though they have to differ. A text's limit in bytes is all charged at its costliest character's rate, rounded up. JSON's backspace and form feed are counted as six bytes.
+- So a budget that every real record meets can be refused. In JSON, `map(integer(0, 1000), integer(0, 9))` has a bound of 9,010 bytes, and its largest record has 7,900.
+- A map with no count limit is unbounded if it has more than 2^63 - 1 possible keys, as with `integer()` or `text(20)`. With fewer, its size is a number or an overflow.
+- `max_states` caps states, and not memory. Each state keeps a count for every nesting limit, so 100,000 states take 1.6 GB if there are 1,000 limits.
 - Each record, list, map and case with a payload is one level of depth. A lone scalar has depth 0.
 - A list, a text or a recursion with no limit is unbounded even if the cost model makes it free.
 - A missing limit that no valid record can reach is neither blamed nor changed. Nor is one added inside a list that a proposal empties, or to a map whose keys run out within the budget.
@@ -27,5 +27,17 @@
 - A path's share of the ranking leaves out the paths inside it. Of equally large cases, the first is ranked. Equal shares are in order of path, and shares of 0 are left out.
 - A need for more entries than a map has keys is refused, with the number of keys.
 - If two needs name one path, the larger applies.
-- A limit that was missing is never proposed above the budget, unless its minimum is. That holds even if an item costs less than a byte.
+- A length or count with no stated need may be cut to one character, byte, item or entry, and no further. In a text that counts UTF-8 bytes, one character is its alphabet's shortest.
+- A need is only compared with its own limit, and a map's keys. So it's accepted even if no valid record of the schema can use it, as in a definition that the root never reaches.
+- A limit that was missing is never proposed above the budget, or with steps, above the highest step within the budget, unless its minimum is. That holds even if an item costs less than a byte.
 - A width never shrinks as its number grows, whatever order its steps are in.
+- A change's saving is how much the bound would grow if that change alone were undone. If the bound would then overflow or be unbounded, so is the saving.
+- Limits go up in order of the value that they'd get. At a tie, lengths and counts go in the order that they're declared, with what a list or a map holds before its count. Nesting limits go after them, in the schema's order.
+- No changed limit could go up on its own, to its next step or its old value, and still fit, except that a missing one stops as above. With an empty list of steps, a length or count is unchanged or at its minimum.
+- Sparing goes through the changes to lengths and counts that had a limit, by saving and then by path. It spares each whose saving is within what's left of the allowance, if the minimums still fit with it and those already spared at their old values. The rest are then proposed afresh.
+- Sparing isn't a need. A map's count that's spared doesn't keep its keys long.
+- A nesting limit only changes if the policy names exactly its types, in any order. It takes no notice of steps, and is never spared. If it's named twice, the larger minimum applies.
+- If a schema has several nesting limits with the same types, a policy names the tightest, or the first of equals.
+- Fewer levels may leave a path with no need above 0 unable to hold anything. They may also put an unlimited recursion out of reach, and then it isn't refused.
+- Refusals come in this order: a need for a path, a nesting limit that's unknown or has too few levels, no valid record, a needed path that can't be used, and then recursion or the budget. Whether a path can be used is judged with the lengths and counts as they were.
+- If the fewest levels leave no valid record, the nesting limit that's named is the first that leaves none when they're lowered in the schema's order.
