@@ -20,11 +20,21 @@ import ./worst
 // The least that a path's length or count limit may be.
 pub data Need { path: Text, minimum: Whole }
 
-pub data Change { path: Text, from: Whole?, to: Whole }
+// `saving` is how much the bound would grow if this change alone were undone.
+pub data Change { path: Text, from: Whole?, to: Whole, saving: Bound }
 
 Change is Shown {
   fn text(self) -> Text {
-    "{@path}: {@from.map(limit => limit.with_commas()) else "no limit"} -> {@to.with_commas()}"
+    from = @from.map(limit => limit.with_commas()) else "no limit"
+    "{@path}: {from} -> {@to.with_commas()} ({describe_saving(@saving)})"
+  }
+}
+
+fn describe_saving(saving: Bound) -> Text {
+  match saving {
+    :at_most(bytes) => "saves {bytes.with_commas()}"
+    :overflow => "its saving overflows"
+    :unbounded => "its saving is unbounded"
   }
 }
 
@@ -82,7 +92,7 @@ pub fn propose(schema: Schema, model: CostModel, budget: Whole, needs: [Need]) -
     need_is_met(schema, tightened, needs + implied, need)
   }
 
-  Proposal { changes: changes_between(schema, tightened), schema: tightened }
+  Proposal { changes: changes_between(schema, tightened, model), schema: tightened }
 }
 
 fn check_need(schema: Schema, need: Need) fails Refusal {
@@ -352,8 +362,7 @@ fn Search.without_idle_limits(self, take tightened: Schema) -> Schema {
       continue
     }
 
-    var looser = copy tightened
-    looser.node_limits[at] = none
+    looser = tightened.with_limit_at(at, none)
     if worst.size_bound(looser, @model).is_within(@budget) { tightened = looser }
   }
 
@@ -364,18 +373,27 @@ fn Search.range_of(self, node: Size) -> Range {
   @ranges[node] else panic("only nodes that have a range are raised")
 }
 
-fn changes_between(before: Schema, after: Schema) -> List<Change> {
+fn changes_between(before: Schema, after: Schema, model: CostModel) -> List<Change> {
   require after.node_limits.size == before.node_limits.size
   claim are_the_changes(result, before, after)
 
+  size = worst.size_bound(after, model)
   var changes = List<Change>()
   for at, from in before.node_limits {
     if after.node_limits[at] is some(to) and from != to {
-      changes.push(Change { path: before.layout.nodes[at].path, from, to })
+      saving = growth(size, worst.size_bound(after.with_limit_at(at, from), model))
+      changes.push(Change { path: before.layout.nodes[at].path, from, to, saving })
     }
   }
 
   changes.sorted_by(change => change.path[..])
+}
+
+// How much a proposal's bound grows when one of its limits is loosened.
+fn growth(proposed: Bound, loosened: Bound) -> Bound {
+  :at_most(before) = proposed else panic("a proposal fits its budget")
+  :at_most(after) = loosened else return loosened
+  :at_most(after - before)
 }
 
 // What a proposal promises

@@ -78,7 +78,10 @@ pub fn Schema.with_limit(self, path: Str, max: Whole?) -> Schema? {
     }
   }
 
-  at = try @layout.nodes.find_where(node => node.has_limit_at(path))
+  @with_limit_at(try @layout.nodes.find_where(node => node.has_limit_at(path)), max)
+}
+
+internal fn Schema.with_limit_at(self, at: Size, max: Whole?) -> Schema {
   var changed = copy self
   changed.node_limits[at] = max
   changed

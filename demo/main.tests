@@ -12,9 +12,9 @@ test "the demo finds what's unbounded, and limits that fit" {
       Line.message has no maximum length (at Order.lines[].message)
 
     To fit 262,144 bytes
-      Line.message: no limit -> 141
-      Order.lines: 500 -> 46
-      Order.note: no limit -> 1,275
+      Line.message: no limit -> 141 (its saving is unbounded)
+      Order.lines: 500 -> 46 (saves 2,511,074)
+      Order.note: no limit -> 1,275 (its saving is unbounded)
 
     With those limits
     size in bytes: 262,141

@@ -15,12 +15,13 @@ fn three_fields() -> Schema {
   ])
 }
 
+// Leaves out the savings, which policies.tests covers.
 fn proposed(schema: Schema, budget: Whole, needs: [Need] = []) -> Text {
   proposal = recordsize.propose(schema, costs.cbor(), budget, needs) catch refusal {
     return "{refusal}"
   }
 
-  proposal.changes.map(change => "{change}").join(", ")
+  proposal.changes.map(change => copy "{change}".cut_text(" (").0).join(", ")
 }
 
 test "the largest limits are cut first" {
@@ -234,6 +235,10 @@ test "a proposal fits, keeps the needs and wastes nothing, or is rightly refused
 
       looser = with_limit(proposal.schema, change.path, change.to + 1)
       expect not recordsize.analyze(looser, model).fits(budget)
+
+      undone = with_limit(proposal.schema, change.path, change.from)
+      expect recordsize.analyze(proposal.schema, model).size.plus(change.saving)
+        == recordsize.analyze(undone, model).size
     }
 
     // A designer who makes the changes by hand gets the same schema, with room for every need.
