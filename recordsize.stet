@@ -5,6 +5,7 @@ pub module
 
 import ./core/bounds
 import ./core/causes
+import ./core/policies
 import ./core/problems
 import ./core/proposals
 import ./core/ranking
@@ -22,6 +23,7 @@ pub type Share = ranking.Share
 pub type Cause = causes.Cause
 pub type Reason = causes.Reason
 pub type Need = proposals.Need
+pub type Policy = policies.Policy
 pub type Proposal = proposals.Proposal
 pub type Change = proposals.Change
 pub type Refusal = proposals.Refusal
@@ -57,10 +59,18 @@ pub fn analyze(schema: Schema, model: CostModel) -> Report {
 
 pub fn need(path: Str, minimum: Whole) -> Need { Need { path, minimum } }
 
+// The steps 1, 2, 5, 10, 20, 50 and so on, for a policy.
+pub fn round_steps() -> List<Whole> { policies.round_steps() }
+
 // Tightens length and count limits until every valid record fits a budget of bytes. The largest
 // limits are cut first. One that has no stated need may be cut to one character, byte or item.
-pub fn propose(schema: Schema, model: CostModel, budget: Whole, needs: [Need] = []) -> Proposal
-    fails Refusal {
+pub fn propose(
+  schema: Schema,
+  model: CostModel,
+  budget: Whole,
+  needs: [Need] = [],
+  policy: Policy = Policy {},
+) -> Proposal fails Refusal {
   // Every record that's valid under the proposed limits fits the budget.
   claim if succeeds { proposals.always_fits(result.schema, model, budget) }
 
@@ -90,5 +100,5 @@ pub fn propose(schema: Schema, model: CostModel, budget: Whole, needs: [Need] = 
     not proposals.minimums_fit(schema, model, budget, needs)
   }
 
-  proposals.propose(schema, model, budget, needs)
+  proposals.propose(schema, model, budget, needs, policy)
 }

@@ -2,7 +2,8 @@
 //
 // Every limit starts at its minimum. Then a common level rises, like water, and lifts each limit
 // that's below it. A limit stops at its old value, or where one more would break the budget, and
-// the others go on. So the largest limits are cut first, and none could be raised on its own.
+// the others go on. So the largest limits are cut first, and none could be raised on its own. With
+// steps, a limit only moves when the level reaches a step or its old value.
 
 part proofs/proposals
 
@@ -12,6 +13,7 @@ import ./bounds { Bound, Whole }
 import ./causes { Cause, causes_in }
 import ./keys
 import ./outlines { Kind, Node, key_of }
+import ./policies { Policy, Steps }
 import ./reports { report_on }
 import ./schemas { Schema }
 import ./values { Value, has_limit, is_in, is_limited_at, units_in }
@@ -59,8 +61,13 @@ Refusal is Shown {
   }
 }
 
-pub fn propose(schema: Schema, model: CostModel, budget: Whole, needs: [Need]) -> Proposal
-    fails Refusal {
+pub fn propose(
+  schema: Schema,
+  model: CostModel,
+  budget: Whole,
+  needs: [Need],
+  policy: Policy,
+) -> Proposal fails Refusal {
   claim if succeeds { always_fits(result.schema, model, budget) }
   claim if succeeds { is_tightening(schema, result.schema) }
   claim if succeeds { are_the_changes(result.changes, schema, result.schema) }
@@ -82,7 +89,11 @@ pub fn propose(schema: Schema, model: CostModel, budget: Whole, needs: [Need]) -
   }
 
   implied = key_needs(schema, needs)
-  search = Search { schema, model, budget, ranges: ranges_for(schema, budget, needs, implied) }
+  steps = Steps.of(policy)
+
+  // Unless its items are free, nothing that's longer than the budget can fit it.
+  ranges = ranges_for(schema, steps.round_down(budget), needs, implied)
+  search = Search { schema, model, budget, steps, ranges }
   var levels = List.filled(search.ranges.size, Whole(0))
   if not search.fits(levels) { panic("the limits that have no range can't change the size") }
 
@@ -182,8 +193,14 @@ fn why_not(smallest: Schema, model: CostModel) -> Refusal {
 // What a limit may be set to.
 data Range { floor: Whole, ceiling: Whole } where floor <= ceiling
 
-// Returns each node's range, or none if it has no limit that could matter.
-fn ranges_for(schema: Schema, budget: Whole, needs: [Need], implied: [Need]) -> List<Range?> {
+// The value of a limit when the search is at a level.
+fn Range.value_at(self, level: Whole, steps: Steps) -> Whole {
+  if level >= @ceiling { @ceiling } else { max(@floor, steps.round_down(level)) }
+}
+
+// Returns each node's range, or none if it has no limit that could matter. A limit that's missing
+// can go up to `highest`.
+fn ranges_for(schema: Schema, highest: Whole, needs: [Need], implied: [Need]) -> List<Range?> {
   claim result.size == schema.node_limits.size
   claim every at, found in result {
     if found is some(range) {
@@ -195,21 +212,19 @@ fn ranges_for(schema: Schema, budget: Whole, needs: [Need], implied: [Need]) -> 
   matters = limits_that_matter(schema)
   List.filled_by(schema.node_limits.size, at => {
     if matters[at] {
-      some(range_for(schema.layout.nodes[at], schema.node_limits[at], budget, needs, implied))
+      some(range_for(schema.layout.nodes[at], schema.node_limits[at], highest, needs, implied))
     } else {
       none
     }
   })
 }
 
-fn range_for(node: Node, limit: Whole?, budget: Whole, needs: [Need], implied: [Need]) -> Range {
+fn range_for(node: Node, limit: Whole?, highest: Whole, needs: [Need], implied: [Need]) -> Range {
   claim is_allowed(result, node, limit, needs + implied)
   claim keeps_room(node, limit, result.floor, needs)
 
   floor = floor_for(node, limit, needs, implied)
-
-  // Unless its items are free, nothing that's longer than the budget can fit it.
-  Range { floor, ceiling: limit else max(budget, floor) }
+  Range { floor, ceiling: limit else max(highest, floor) }
 }
 
 // Only the user's own needs can let a field be emptied, and not those that they imply.
@@ -263,12 +278,18 @@ fn limits_that_matter(schema: Schema) -> List<Bool> {
   matters
 }
 
-// The search has a level for each node, and its limit is the nearest value in its range.
-type Search { schema: read Schema, model: read CostModel, budget: Whole, ranges: List<Range?> }
+// The search has a level for each node, and its range says what limit that gives.
+type Search {
+  schema: read Schema,
+  model: read CostModel,
+  budget: Whole,
+  steps: Steps,
+  ranges: List<Range?>,
+}
 
 fn Search.schema_at(self, levels: [Whole]) -> Schema {
   node_limits = List.filled_by(@schema.node_limits.size, at => match @ranges[at] {
-    some(range) => some(levels[at].clamp(range.floor, range.ceiling))
+    some(range) => some(range.value_at(levels[at], @steps))
     none => @schema.node_limits[at]
   })
 

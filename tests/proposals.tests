@@ -140,7 +140,7 @@ fn minimum(needs: [Need], path: Str, shape: Shape) -> Int {
   needed(needs, path) else min(least, samples.limit_of(shape) else least)
 }
 
-fn at_minimum(needs: [Need], shape: Shape, path: Str) -> Shape {
+pub fn at_minimum(needs: [Need], shape: Shape, path: Str) -> Shape {
   least = minimum(needs, path, shape)
   var smallest = samples.with_limit(shape, least)
   if smallest is :map(:text(rule, declared), item, count) {
@@ -161,7 +161,7 @@ fn shortfall(shape: Shape, wanted: Int) -> Int? {
   if most < wanted { most } else { none }
 }
 
-fn expected_refusal(sample: Sample, model: CostModel, budget: Int, needs: [Need]) -> Refusal? {
+pub fn expected_refusal(sample: Sample, model: CostModel, budget: Int, needs: [Need]) -> Refusal? {
   places = sample.places().filter(place => samples.takes_limit(place.shape))
   for stated in needs {
     place =
@@ -185,7 +185,7 @@ fn expected_refusal(sample: Sample, model: CostModel, budget: Int, needs: [Need]
 }
 
 // Most of these can be met, and some name a path twice. A few name no limit, or ask for too much.
-fn draw_needs(edit rng: random.Rng, sample: Sample) -> List<Need> {
+pub fn draw_needs(edit rng: random.Rng, sample: Sample) -> List<Need> {
   var needs = List<Need>()
   for place in sample.places() + sample.places() {
     if rng.below(if samples.takes_limit(place.shape) { 6 } else { 200 }) > 0 { continue }
@@ -199,7 +199,7 @@ fn draw_needs(edit rng: random.Rng, sample: Sample) -> List<Need> {
 }
 
 // Each of a sample's alphabets has a letter of one byte. This takes that out of one of them.
-fn with_wide_letters(sample: Sample) -> Sample {
+pub fn with_wide_letters(sample: Sample) -> Sample {
   sample.rewritten((shape, _) => match shape {
     :text(rule, limit) if rule.alphabet is :only("a€") => text(limit, rule.unit, :only("€é"))
     else => shape

@@ -132,6 +132,17 @@ pub fn Sample.places(self) -> List<Place> {
   @definitions.flat_map(definition => places_in(definition.shape, definition.name))
 }
 
+// The places that take a limit, with what a list or a map holds before the list or the map.
+pub fn Sample.limited_places(self) -> List<Place> {
+  var places = List<Place>()
+  _ = @rewritten((shape, path) => {
+    if takes_limit(shape) { places.push(Place { path, shape }) }
+    shape
+  })
+
+  places
+}
+
 fn places_in(shape: Shape, path: Str) -> List<Place> {
   inside: List<Place> = match shape {
     :optional(inner) => places_in(inner, path)

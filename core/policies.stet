@@ -1,0 +1,32 @@
+// What a designer can ask of a proposal, beyond its budget and their needs.
+
+import ./bounds { Whole }
+
+// Each part works alone or with the others.
+pub data Policy {
+  // The values that a changed length or count may have, apart from its minimum, in any order.
+  steps: List<Whole>? = none,
+}
+
+// 1, 2, 5, 10, 20, 50 and so on, as far as an Int goes.
+pub fn round_steps() -> List<Whole> {
+  var steps = List<Whole>()
+  for zeros in 0..=18 {
+    for digit in [1, 2, 5] { steps.push(digit * Int(10).pow(zeros)) }
+  }
+
+  steps
+}
+
+// The values that a limit may stop at on its way up.
+pub type Steps = every_value | ascending(List<Whole>)
+
+pub fn Steps.of(policy: Policy) -> Steps {
+  if policy.steps is some(steps) { :ascending(steps.sorted()) } else { :every_value }
+}
+
+// The highest step that isn't above `most`, or 0 if there's none.
+pub fn Steps.round_down(self, most: Whole) -> Whole {
+  :ascending(steps) = self else return most
+  steps[..steps.partition_point(step => step <= most)].last() else 0
+}
