@@ -6,6 +6,9 @@ import ./bounds { Whole }
 pub data Policy {
   // The values that a changed length or count may have, apart from its minimum, in any order.
   steps: List<Whole>? = none,
+  // The bytes of savings that may be given up, to keep the limits that save least. The other limits
+  // make up for them, so the budget doesn't grow.
+  allowance: Whole = 0,
 }
 
 // 1, 2, 5, 10, 20, 50 and so on, as far as an Int goes.

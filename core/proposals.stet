@@ -93,17 +93,15 @@ pub fn propose(
 
   // Unless its items are free, nothing that's longer than the budget can fit it.
   ranges = ranges_for(schema, steps.round_down(budget), needs, implied)
-  search = Search { schema, model, budget, steps, ranges }
-  var levels = List.filled(search.ranges.size, Whole(0))
-  if not search.fits(levels) { panic("the limits that have no range can't change the size") }
+  var search = Search { schema, model, budget, steps, ranges }
+  var proposal = search.proposal()
+  if search.spare(proposal.changes, policy.allowance) { proposal = search.proposal() }
 
-  search.raise_all(edit levels)
-  tightened = search.without_idle_limits(search.schema_at(levels))
-  prove every need in needs { meets(tightened, need) } by {
-    need_is_met(schema, tightened, needs + implied, need)
+  prove every need in needs { meets(proposal.schema, need) } by {
+    need_is_met(schema, proposal.schema, needs + implied, need)
   }
 
-  Proposal { changes: changes_between(schema, tightened, model), schema: tightened }
+  proposal
 }
 
 fn check_need(schema: Schema, need: Need) fails Refusal {
@@ -286,6 +284,43 @@ type Search {
   steps: Steps,
   ranges: List<Range?>,
 }
+
+fn Search.proposal(self) -> Proposal {
+  var levels = @lowest_levels()
+  if not @fits(levels) {
+    panic("the limits that have no range can't break the budget")
+  }
+
+  @raise_all(edit levels)
+  tightened = @without_idle_limits(@schema_at(levels))
+  Proposal { changes: changes_between(@schema, tightened, @model), schema: tightened }
+}
+
+// Takes the limits that aren't worth cutting out of the search, so that they keep their old values.
+// Returns whether there were any.
+fn Search.spare(edit self, changes: [Change], allowance: Whole) -> Bool {
+  var left = allowance, has_spared = false
+
+  // The changes are in order of path, and the sort is stable.
+  for change in changes.sorted_by(change => change.saving.rank()) {
+    :at_most(saving) = change.saving else break
+    if saving > left { break }
+    if change.from is none { continue }
+
+    at = @schema.layout.nodes.find_where(node => node.has_limit_at(change.path))
+      else panic("a change has the path of a limit")
+    smallest = @schema_at(@lowest_levels()).with_limit_at(at, change.from)
+    if not worst.size_bound(smallest, @model).is_within(@budget) { continue }
+
+    @ranges[at] = none
+    left -= saving
+    has_spared = true
+  }
+
+  has_spared
+}
+
+fn Search.lowest_levels(self) -> List<Whole> { List.filled(@ranges.size, Whole(0)) }
 
 fn Search.schema_at(self, levels: [Whole]) -> Schema {
   node_limits = List.filled_by(@schema.node_limits.size, at => match @ranges[at] {

@@ -81,6 +81,26 @@ fn Question.saving(self, settings: [Setting], at: Size) -> Bound {
   }
 }
 
+// The minimums, but with each limit that's spared at its old value.
+fn Question.spared_minimums(self) -> List<Setting> {
+  var minimums = @minimums(), left = @policy.allowance
+  first = @raised(minimums)
+  cuts = List
+    .filled_by(first.size, at => Size(at))
+    .filter(at => first[at].was is not none and first[at].now != first[at].was)
+
+  for at in cuts.sorted_by(at => (@saving(first, at).rank(), first[at].path[..])) {
+    if @saving(first, at) is :at_most(saving)
+        and saving <= left
+        and @fits_with(minimums, at, first[at].was) {
+      minimums[at].now = first[at].was
+      left -= saving
+    }
+  }
+
+  minimums
+}
+
 fn Question.changes(self, settings: [Setting]) -> List<Change> {
   var changes = List<Change>()
   for at, setting in settings {
@@ -101,7 +121,7 @@ fn draw_policy(edit rng: random.Rng) -> Policy {
     else => List<Whole>.filled_by(rng.below(7), _ => rng.below(2 << rng.below(10)))
   }
 
-  Policy { steps }
+  Policy { steps, allowance: if rng.below(3) == 0 { 0 } else { rng.below(8 << rng.below(14)) } }
 }
 
 fn draw_question(edit rng: random.Rng, drawn: Sample) -> Question {
@@ -123,7 +143,7 @@ fn Question.check(self) {
   }
 
   expect expected is none
-  settings = @raised(@minimums())
+  settings = @raised(@spared_minimums())
   expect proposal.changes == @changes(settings)
   expect recordsize.analyze(proposal.schema, @model).size == @size(settings)
 }
