@@ -24,8 +24,10 @@ pub type Cause = causes.Cause
 pub type Reason = causes.Reason
 pub type Need = proposals.Need
 pub type Policy = policies.Policy
+pub type NestingNeed = policies.NestingNeed
 pub type Proposal = proposals.Proposal
 pub type Change = proposals.Change
+pub type NestingChange = proposals.NestingChange
 pub type Refusal = proposals.Refusal
 
 // Any record at all. Only claims use it.
@@ -58,6 +60,11 @@ pub fn analyze(schema: Schema, model: CostModel) -> Report {
 }
 
 pub fn need(path: Str, minimum: Whole) -> Need { Need { path, minimum } }
+
+// For a policy. It lets the nesting limit that has exactly these types be lowered to `minimum`.
+pub fn need_levels(take types: List<Text>, minimum: Whole) -> NestingNeed {
+  NestingNeed { types, minimum }
+}
 
 // The steps 1, 2, 5, 10, 20, 50 and so on, for a policy.
 pub fn round_steps() -> List<Whole> { policies.round_steps() }

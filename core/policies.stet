@@ -9,7 +9,12 @@ pub data Policy {
   // The bytes of savings that may be given up, to keep the limits that save least. The other limits
   // make up for them, so the budget doesn't grow.
   allowance: Whole = 0,
+  // The nesting limits that may be lowered.
+  nestings: List<NestingNeed> = [],
 }
+
+// The fewest levels that a nesting limit may have. It's named by all of its types, in any order.
+pub data NestingNeed { types: List<Text>, minimum: Whole }
 
 // 1, 2, 5, 10, 20, 50 and so on, as far as an Int goes.
 pub fn round_steps() -> List<Whole> {

@@ -1,4 +1,4 @@
-// Proposes length and count limits that fit a budget.
+// Proposes length, count and nesting limits that fit a budget.
 //
 // Every limit starts at its minimum. Then a common level rises, like water, and lifts each limit
 // that's below it. A limit stops at its old value, or where one more would break the budget, and
@@ -12,6 +12,7 @@ import ../shapes { Alphabet }
 import ./bounds { Bound, Whole }
 import ./causes { Cause, causes_in }
 import ./keys
+import ./nestings { at_fewest_levels }
 import ./outlines { Kind, Node, key_of }
 import ./policies { Policy, Steps }
 import ./reports { report_on }
@@ -32,6 +33,18 @@ Change is Shown {
   }
 }
 
+// `types` are as the schema lists them.
+pub data NestingChange { types: List<Text>, from: Whole, to: Whole, saving: Bound }
+
+NestingChange is Shown {
+  fn text(self) -> Text {
+    levels = "{@from.with_commas()} -> {@to.with_commas()}"
+    "nesting {describe_types(@types)}: {levels} ({describe_saving(@saving)})"
+  }
+}
+
+fn describe_types(types: [Text]) -> Text { "[{types.join(", ")}]" }
+
 fn describe_saving(saving: Bound) -> Text {
   match saving {
     :at_most(bytes) => "saves {bytes.with_commas()}"
@@ -40,12 +53,22 @@ fn describe_saving(saving: Bound) -> Text {
   }
 }
 
-// `schema` has the changes made. They're in order of path.
-pub data Proposal { schema: Schema, changes: List<Change> }
+pub data Proposal {
+  // It has all of the changes made.
+  schema: Schema,
+  // To lengths and counts, in order of path.
+  changes: List<Change>,
+  // In the schema's order. There are none unless the policy names a nesting limit.
+  nesting_changes: List<NestingChange> = [],
+}
 
 pub type Refusal =
   | unknown_path(path: Text)
   | need_above_limit(path: Text, limit: Whole)
+  | unknown_nesting(types: List<Text>)
+  | levels_above_limit(types: List<Text>, limit: Whole)
+  // This nesting limit's fewest levels would leave no valid record.
+  | no_record_left(types: List<Text>)
   | unlimited_recursion(Cause)
   // It has the worst size with every limit at its minimum.
   | over_budget(Bound)
@@ -55,6 +78,13 @@ Refusal is Shown {
     match self {
       :unknown_path(path) => "{path} isn't the path of a text, bytes, a list or a map"
       :need_above_limit(path, limit) => "{path} needs more than the {limit} that the schema allows"
+      :unknown_nesting(types) => "no nesting limit has exactly the types {describe_types(types)}"
+      :levels_above_limit(types, limit) => {
+        "nesting {describe_types(types)} needs more than the {limit} levels that the schema allows"
+      }
+      :no_record_left(types) => {
+        "nesting {describe_types(types)} would leave no valid record at its fewest levels"
+      }
       :unlimited_recursion(cause) => "{cause}, so the schema needs a nesting limit"
       :over_budget(size) => "with every limit at its minimum, a record can still take {size} bytes"
     }
@@ -84,8 +114,9 @@ pub fn propose(
   }
 
   for need in needs { check_need(schema, need) }
-  if not minimums_fit(schema, model, budget, needs) {
-    fail why_not(at_minimums(schema, needs), model)
+  shallowest = at_fewest_levels(schema, policy.nestings)
+  if not minimums_fit(shallowest, model, budget, needs) {
+    fail why_not(at_minimums(shallowest, needs), model)
   }
 
   implied = key_needs(schema, needs)
@@ -93,7 +124,7 @@ pub fn propose(
 
   // Unless its items are free, nothing that's longer than the budget can fit it.
   ranges = ranges_for(schema, steps.round_down(budget), needs, implied)
-  var search = Search { schema, model, budget, steps, ranges }
+  var search = Search { schema, shallowest, model, budget, steps, ranges }
   var proposal = search.proposal()
   if search.spare(proposal.changes, policy.allowance) { proposal = search.proposal() }
 
@@ -276,24 +307,34 @@ fn limits_that_matter(schema: Schema) -> List<Bool> {
   matters
 }
 
-// The search has a level for each node, and its range says what limit that gives.
+// The search numbers its limits: first one for each node, and then the nesting limits. At a tie,
+// they go up in that order.
 type Search {
   schema: read Schema,
+  // It has each nesting limit at its fewest levels.
+  shallowest: read Schema,
   model: read CostModel,
   budget: Whole,
   steps: Steps,
   ranges: List<Range?>,
 }
 
+// The level that each limit has risen to, and the schema that those give.
+data Draft { levels: List<Whole>, schema: Schema }
+
 fn Search.proposal(self) -> Proposal {
-  var levels = @lowest_levels()
-  if not @fits(levels) {
+  var draft = @lowest_draft()
+  if not @fits(draft.schema) {
     panic("the limits that have no range can't break the budget")
   }
 
-  @raise_all(edit levels)
-  tightened = @without_idle_limits(@schema_at(levels))
-  Proposal { changes: changes_between(@schema, tightened, @model), schema: tightened }
+  @raise_all(edit draft)
+  tightened = @without_idle_limits(draft.schema)
+  Proposal {
+    changes: changes_between(@schema, tightened, @model),
+    nesting_changes: nesting_changes_between(@schema, tightened, @model),
+    schema: tightened,
+  }
 }
 
 // Takes the limits that aren't worth cutting out of the search, so that they keep their old values.
@@ -309,8 +350,7 @@ fn Search.spare(edit self, changes: [Change], allowance: Whole) -> Bool {
 
     at = @schema.layout.nodes.find_where(node => node.has_limit_at(change.path))
       else panic("a change has the path of a limit")
-    smallest = @schema_at(@lowest_levels()).with_limit_at(at, change.from)
-    if not worst.size_bound(smallest, @model).is_within(@budget) { continue }
+    if not @fits(@lowest_draft().schema.with_limit_at(at, change.from)) { continue }
 
     @ranges[at] = none
     left -= saving
@@ -320,83 +360,93 @@ fn Search.spare(edit self, changes: [Change], allowance: Whole) -> Bool {
   has_spared
 }
 
-fn Search.lowest_levels(self) -> List<Whole> { List.filled(@ranges.size, Whole(0)) }
+fn Search.lowest_draft(self) -> Draft {
+  levels = List.filled(@ranges.size + @schema.layout.nestings.size, Whole(0))
+  Draft { schema: @schema_at(levels, @shallowest), levels }
+}
 
-fn Search.schema_at(self, levels: [Whole]) -> Schema {
+// Unrolling is slow, so this shares the layout of `nearby` if it has the same nesting limits.
+fn Search.schema_at(self, levels: [Whole], nearby: Schema) -> Schema {
   node_limits = List.filled_by(@schema.node_limits.size, at => match @ranges[at] {
     some(range) => some(range.value_at(levels[at], @steps))
     none => @schema.node_limits[at]
   })
 
-  Schema { ..@schema, node_limits }
+  max_levels = List.filled_by(@schema.layout.nestings.size, at => {
+    @nesting_range(at).value_at(levels[@ranges.size + at], :every_value)
+  })
+
+  Schema { ..nearby, node_limits }.with_levels(max_levels)
+    else panic("more than the fewest levels leave a valid record too")
 }
 
-fn Search.fits(self, levels: [Whole]) -> Bool {
-  worst.size_bound(@schema_at(levels), @model).is_within(@budget)
-}
+fn Search.fits(self, schema: Schema) -> Bool { worst.size_bound(schema, @model).is_within(@budget) }
 
-// Sets some nodes to a level, unless that would break the budget.
-fn Search.try_level(self, edit levels: List<Whole>, nodes: [Size], level: Whole) -> Bool {
-  proved require @fits(levels)
-  claim @fits(levels)
+// Sets some limits to a level, unless that would break the budget.
+fn Search.try_level(self, edit draft: Draft, limits: [Size], level: Whole) -> Bool {
+  proved require @fits(draft.schema)
+  claim @fits(draft.schema)
 
-  var raised = copy levels
-  for node in nodes { raised[node] = level }
-  if not @fits(raised) { return false }
+  var levels = copy draft.levels
+  for limit in limits { levels[limit] = level }
+  schema = @schema_at(levels, draft.schema)
+  if not @fits(schema) { return false }
 
-  levels = raised
+  draft = Draft { levels, schema }
   true
 }
 
 // Each round stops at least one limit, since they didn't all fit one level higher.
-fn Search.raise_all(self, edit levels: List<Whole>) {
-  proved require @fits(levels)
-  claim @fits(levels)
+fn Search.raise_all(self, edit draft: Draft) {
+  proved require @fits(draft.schema)
+  claim @fits(draft.schema)
 
-  var rising = List.filled_by(@ranges.size, at => Size(at)).filter(at => @ranges[at] is not none)
+  var rising = List
+    .filled_by(draft.levels.size, at => Size(at))
+    .filter(at => at >= @ranges.size or @ranges[at] is not none)
   while not rising.is_empty() {
-    level = @raise_together(edit levels, rising)
-    rising.retain(node => level < @range_of(node).ceiling)
-    if not rising.is_empty() { rising = @raise_each(edit levels, rising, level + 1) }
+    level = @raise_together(edit draft, rising)
+    rising.retain(limit => level < @range_of(limit).ceiling)
+    if not rising.is_empty() { rising = @raise_each(edit draft, rising, level + 1) }
   }
 }
 
-// Sets each of these nodes in turn to a level, unless that would break the budget, and returns the
+// Sets each of these limits in turn to a level, unless that would break the budget, and returns the
 // ones that it set. A variant can have a round for each case, in which nearly all of them still
 // fit, so it tries as many at once as it can.
-fn Search.raise_each(self, edit levels: List<Whole>, nodes: [Size], level: Whole) -> List<Size> {
-  proved require @fits(levels)
-  decreases nodes.size
-  claim @fits(levels)
+fn Search.raise_each(self, edit draft: Draft, limits: [Size], level: Whole) -> List<Size> {
+  proved require @fits(draft.schema)
+  decreases limits.size
+  claim @fits(draft.schema)
 
-  if @try_level(edit levels, nodes, level) { return copy nodes }
-  if nodes.size <= 1 { return [] }
+  if @try_level(edit draft, limits, level) { return copy limits }
+  if limits.size <= 1 { return [] }
 
-  // Quarters find one node that doesn't fit as quickly as halves do, and waste less if none fits.
+  // Quarters find one limit that doesn't fit as quickly as halves do, and waste less if none fits.
   var raised = List<Size>()
-  for quarter in nodes.chunks(nodes.size.ceil_div(4)) {
-    raised.append(@raise_each(edit levels, quarter, level))
+  for quarter in limits.chunks(limits.size.ceil_div(4)) {
+    raised.append(@raise_each(edit draft, quarter, level))
   }
 
   raised
 }
 
-// Finds the highest level at which these nodes all fit, and leaves them there.
-fn Search.raise_together(self, edit levels: List<Whole>, nodes: [Size]) -> Whole {
-  proved require @fits(levels)
-  claim @fits(levels)
+// Finds the highest level at which these limits all fit, and leaves them there.
+fn Search.raise_together(self, edit draft: Draft, limits: [Size]) -> Whole {
+  proved require @fits(draft.schema)
+  claim @fits(draft.schema)
 
   var low: Whole = 0, high: Whole = 0
-  for node in nodes {
-    low = max(low, levels[node])
-    high = max(high, @range_of(node).ceiling)
+  for limit in limits {
+    low = max(low, draft.levels[limit])
+    high = max(high, @range_of(limit).ceiling)
   }
 
-  // After the first round it's usually close, so the steps start small, and double until one fails.
+  // After the first round it's usually close, so the jumps start small, and double until one fails.
   start = low
   while low < high {
     next = low + min(low - start + 1, (high - low).ceil_div(2))
-    if @try_level(edit levels, nodes, next) { low = next } else { high = next - 1 }
+    if @try_level(edit draft, limits, next) { low = next } else { high = next - 1 }
   }
 
   low
@@ -419,14 +469,22 @@ fn Search.without_idle_limits(self, take tightened: Schema) -> Schema {
     }
 
     looser = tightened.with_limit_at(at, none)
-    if worst.size_bound(looser, @model).is_within(@budget) { tightened = looser }
+    if @fits(looser) { tightened = looser }
   }
 
   tightened
 }
 
-fn Search.range_of(self, node: Size) -> Range {
-  @ranges[node] else panic("only nodes that have a range are raised")
+fn Search.range_of(self, limit: Size) -> Range {
+  if limit >= @ranges.size { return @nesting_range(limit - @ranges.size) }
+  @ranges[limit] else panic("only nodes that have a range are raised")
+}
+
+fn Search.nesting_range(self, at: Size) -> Range {
+  Range {
+    floor: @shallowest.layout.nestings[at].max_levels,
+    ceiling: @schema.layout.nestings[at].max_levels,
+  }
 }
 
 fn changes_between(before: Schema, after: Schema, model: CostModel) -> List<Change> {
@@ -443,6 +501,23 @@ fn changes_between(before: Schema, after: Schema, model: CostModel) -> List<Chan
   }
 
   changes.sorted_by(change => change.path[..])
+}
+
+fn nesting_changes_between(before: Schema, after: Schema, model: CostModel) -> List<NestingChange> {
+  require after.layout.nestings.size == before.layout.nestings.size
+
+  size = worst.size_bound(after, model)
+  var changes = List<NestingChange>()
+  for at, nesting in before.layout.nestings {
+    (from, to) = (nesting.max_levels, after.layout.nestings[at].max_levels)
+    if from == to { continue }
+
+    undone = after.with_levels_at(at, from) else panic("more levels leave a valid record too")
+    saving = growth(size, worst.size_bound(undone, model))
+    changes.push(NestingChange { types: nesting.types, from, to, saving })
+  }
+
+  changes
 }
 
 // How much a proposal's bound grows when one of its limits is loosened.

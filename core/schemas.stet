@@ -87,6 +87,33 @@ internal fn Schema.with_limit_at(self, at: Size, max: Whole?) -> Schema {
   changed
 }
 
+// Returns a schema with another number of levels for each nesting limit, or none if that leaves no
+// valid record. It's only unrolled again if one of them differs.
+internal fn Schema.with_levels(take self, levels: [Whole]) -> Schema? {
+  require levels.size == @layout.nestings.size
+
+  if levels == @max_levels() { return self }
+
+  nestings =
+    List.filled_by(levels.size, at => Nesting { ..@layout.nestings[at], max_levels: levels[at] })
+  layout = Layout.new(copy @layout.nodes, nestings, none) catch _ {
+    panic("only max_states can refuse a layout")
+  }
+
+  if not layout.is_possible[0] { return none }
+  Schema { layout: Frozen.of(layout), node_limits: @node_limits }
+}
+
+internal fn Schema.with_levels_at(self, at: Size, max_levels: Whole) -> Schema? {
+  var levels = @max_levels()
+  levels[at] = max_levels
+  @with_levels(levels)
+}
+
+internal fn Schema.max_levels(self) -> List<Whole> {
+  @layout.nestings.map(limit => limit.max_levels)
+}
+
 // Lowers each map's count to the number of keys that it can have. Measure this schema, and not the
 // one that's stated.
 internal fn Schema.capped(take self) -> Schema {

@@ -1,8 +1,11 @@
 // Savings and policies, on cases that were worked out by hand. All of them are in JSON.
 
-import recordsize { Need, Policy, Schema, need, round_steps }
+import recordsize { Need, NestingNeed, Policy, Schema, need, need_levels, round_steps }
 import ../costs { Whole }
-import ../shapes { boolean, define, field, integer, list, map, record, text }
+import ../shapes {
+  boolean, define, field, integer, list, map, named, nesting, optional, record, text, variant, case,
+  Definition, Nesting,
+}
 
 // The changes as they're printed and then the bound, or else the refusal.
 fn proposed(
@@ -16,7 +19,9 @@ fn proposed(
   }
 
   size = recordsize.analyze(proposal.schema, costs.json()).size
-  proposal.changes.map(change => "{change}") + ["{size} bytes"]
+  proposal.nesting_changes.map(change => "{change}")
+    + proposal.changes.map(change => "{change}")
+    + ["{size} bytes"]
 }
 
 fn post() -> Schema {
@@ -148,4 +153,96 @@ test "sparing works from the savings that the steps give" {
 
   expect proposed(order(), 3700, needs, Policy { ..round(), allowance: 300 })
     == ["Order.lines[]: 200 -> 5 (saves 58,500)", "2,315 bytes"]
+}
+
+// Nesting
+
+fn thread(nestings: [Nesting] = [nesting(["Comment"], 8)]) -> Schema {
+  comment = record([field("body", text(100)), field("replies", list(named("Comment"), 10))])
+  Schema.new([define("Comment", comment)], nestings)
+}
+
+fn thread_with(policy: Policy, schema: Schema = thread()) -> List<Text> {
+  proposed(schema, 50_000, [need("Comment.body", 100), need("Comment.replies", 5)], policy)
+}
+
+fn lowering(take types: List<Text>, minimum: Whole) -> Policy {
+  Policy { nestings: [need_levels(types, minimum)] }
+}
+
+test "a nesting limit only gives way if the policy names it" {
+  expect thread_with(Policy {})
+    == ["with every limit at its minimum, a record can still take 61,015,468 bytes"]
+  expect thread_with(lowering(["Comment"], 2)) == [
+    "nesting [Comment]: 8 -> 3 (saves 1,497,620,416)",
+    "Comment.replies: 10 -> 8 (saves 23,748)",
+    "45,615 bytes",
+  ]
+}
+
+test "a nesting limit takes no notice of steps" {
+  expect thread_with(Policy { ..lowering(["Comment"], 2), steps: round_steps() }) == [
+    "nesting [Comment]: 8 -> 3 (saves 60,996,100)",
+    "Comment.replies: 10 -> 5 (saves 49,995)",
+    "19,368 bytes",
+  ]
+}
+
+test "a nesting limit is never spared, and gives way for a count that is" {
+  expect thread_with(Policy { ..lowering(["Comment"], 2), allowance: Int.max_value() })
+    == ["nesting [Comment]: 8 -> 2 (saves 6,943,326,390)", "6,873 bytes"]
+}
+
+test "a refusal for the budget counts the fewest levels, and the larger of two minimums" {
+  refusal: List<Text> = ["with every limit at its minimum, a record can still take 487,968 bytes"]
+  expect thread_with(lowering(["Comment"], 5)) == refusal
+
+  (first, second) = each((0, 5), (5, 0))
+  twice: List<NestingNeed> = [need_levels(["Comment"], first), need_levels(["Comment"], second)]
+  expect thread_with(Policy { nestings: twice }) == refusal
+}
+
+test "a nesting limit has to exist, have the levels that are needed, and leave a record" {
+  expect thread_with(lowering(["Comment", "Post"], 2))
+    == ["no nesting limit has exactly the types [Comment, Post]"]
+  expect thread_with(lowering(["Comment"], 9))
+    == ["nesting [Comment] needs more than the 8 levels that the schema allows"]
+  expect thread_with(lowering(["Comment"], 0))
+    == ["nesting [Comment] would leave no valid record at its fewest levels"]
+}
+
+test "a nesting limit is named by all of its types, in any order" {
+  types = [define("A", optional(named("B"))), define("B", list(named("A"), 1))]
+  schema = Schema.new(types, [nesting(["A", "B"], 9)])
+  expect proposed(schema, 6, [], lowering(["B", "A", "B"], 1))
+    == ["nesting [A, B]: 9 -> 4 (saves 6)", "6 bytes"]
+  expect proposed(schema, 6, [], lowering(["A"], 1))
+    == ["no nesting limit has exactly the types [A]"]
+}
+
+test "of two limits with the same types, the tighter is lowered" {
+  (first, second) = each((8, 12), (12, 8), (8, 8))
+  twice = thread([nesting(["Comment"], first), nesting(["Comment"], second)])
+  expect thread_with(lowering(["Comment"], 2), twice) == thread_with(lowering(["Comment"], 2))
+  expect thread_with(lowering(["Comment"], 9), twice) == thread_with(lowering(["Comment"], 9))
+}
+
+test "at a tie, a count goes up before a nesting limit" {
+  // Either could go from 2 to 3, but not both.
+  tree = Schema.new([define("T", list(named("T"), 3))], [nesting(["T"], 3)])
+  expect proposed(tree, 17, [], lowering(["T"], 1))
+    == ["nesting [T]: 3 -> 2 (saves 24)", "10 bytes"]
+}
+
+test "an unlimited recursion is still refused, unless fewer levels put it out of reach" {
+  types = [
+    define("T", optional(named("Box"))),
+    define("Box", named("Tree")),
+    define("Tree", list(named("Tree"), 1)),
+  ]
+  schema = Schema.new(types, [nesting(["Box"], 1)])
+  expect proposed(schema, 99, [], lowering(["Box"], 1))
+    == ["Tree[] nests Tree without limit (at T[]), so the schema needs a nesting limit"]
+  expect proposed(schema, 99, [], lowering(["Box"], 0))
+    == ["nesting [Box]: 1 -> 0 (its saving is unbounded)", "4 bytes"]
 }
