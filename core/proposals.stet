@@ -69,6 +69,8 @@ pub type Refusal =
   | levels_above_limit(types: List<Text>, limit: Whole)
   // This nesting limit's fewest levels would leave no valid record.
   | no_record_left(types: List<Text>)
+  // The fewest levels would leave no valid record that can use this path, which has a need.
+  | path_out_of_reach(path: Text)
   | unlimited_recursion(Cause)
   // It has the worst size with every limit at its minimum.
   | over_budget(Bound)
@@ -85,6 +87,7 @@ Refusal is Shown {
       :no_record_left(types) => {
         "nesting {describe_types(types)} would leave no valid record at its fewest levels"
       }
+      :path_out_of_reach(path) => "{path} is needed, but could hold nothing at the fewest levels"
       :unlimited_recursion(cause) => "{cause}, so the schema needs a nesting limit"
       :over_budget(size) => "with every limit at its minimum, a record can still take {size} bytes"
     }
@@ -115,6 +118,7 @@ pub fn propose(
 
   for need in needs { check_need(schema, need) }
   shallowest = at_fewest_levels(schema, policy.nestings)
+  if need_out_of_reach(schema, shallowest, needs) is some(path) { fail :path_out_of_reach(path) }
   if not minimums_fit(shallowest, model, budget, needs) {
     fail why_not(at_minimums(shallowest, needs), model)
   }
@@ -161,6 +165,22 @@ fn most_allowed(schema: Schema, at: Size) -> Whole? {
   key = key_of(nodes, nodes[at]) else return limits[at]
   count = keys.key_count(nodes[key].kind, limits[key] else Int.max_value()) else return limits[at]
   min(limits[at] else count, count)
+}
+
+// The path of the first need above 0 that a valid record could use, but can't with fewer levels.
+fn need_out_of_reach(schema: Schema, shallowest: Schema, needs: [Need]) -> Text? {
+  if shallowest.max_levels() == schema.max_levels() { return none }
+
+  (before, after) = (limits_that_matter(schema), limits_that_matter(shallowest))
+  for need in needs {
+    if need.minimum == 0 { continue }
+
+    for at, node in schema.layout.nodes {
+      if before[at] and not after[at] and node.has_limit_at(need.path) { return need.path }
+    }
+  }
+
+  none
 }
 
 // A need for a map's entries is also a need for keys that are long enough to tell them apart.

@@ -211,6 +211,21 @@ test "a nesting limit has to exist, have the levels that are needed, and leave a
     == ["nesting [Comment] would leave no valid record at its fewest levels"]
 }
 
+test "the fewest levels can't put a needed path out of reach" {
+  expect thread_with(lowering(["Comment"], 1))
+    == ["Comment.replies is needed, but could hold nothing at the fewest levels"]
+}
+
+test "they can if it has no need above 0, or was out of reach already" {
+  body = need("Comment.body", 100)
+  needs: List<Need> = each([body], [body, need("Comment.replies", 0)])
+  expect proposed(thread(), 700, needs, lowering(["Comment"], 1)).last() == "624 bytes"
+
+  types = [define("T", list(named("T"), 1)), define("Spare", text())]
+  expect proposed(Schema.new(types, [nesting(["T"], 2)]), 2, [need("Spare", 5)], lowering(["T"], 1))
+    == ["nesting [T]: 2 -> 1 (saves 2)", "2 bytes"]
+}
+
 test "a nesting limit is named by all of its types, in any order" {
   types = [define("A", optional(named("B"))), define("B", list(named("A"), 1))]
   schema = Schema.new(types, [nesting(["A", "B"], 9)])
