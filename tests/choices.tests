@@ -2,23 +2,36 @@
 // and builds a new schema from a sample's own shapes for each try.
 
 import random
-import recordsize { Bound, Change, Need, Policy }
+import recordsize { Bound, Change, Need, NestingChange, NestingNeed, Policy, Refusal, need_levels }
 import ../costs { CostModel, Whole }
+import ../shapes
 import ./proposals { at_minimum, draw_needs, expected_refusal, with_wide_letters }
 import ./samples { Sample }
 
 data Question { sample: Sample, model: CostModel, budget: Int, needs: List<Need>, policy: Policy }
 
-// A length or a count, as it was and as it is now.
-data Setting { path: Text, was: Int?, now: Int? }
+// A length or a count by its path, or a nesting limit by its position.
+type Target = path(Text) | nesting(Size)
 
-fn Question.size(self, settings: [Setting]) -> Bound {
-  changed = @sample.rewritten((shape, path) => {
-    setting = settings.first_where(setting => setting.path == path) else return shape
+data Setting { target: Target, was: Int?, now: Int? }
+
+fn with_settings(sample: Sample, settings: [Setting]) -> Sample {
+  var changed = sample.rewritten((shape, path) => {
+    setting = settings.first_where(setting => setting.target == :path(path)) else return shape
     samples.with_limit(shape, setting.now)
   })
 
-  recordsize.analyze(changed.schema(), @model).size
+  for setting in settings {
+    if setting.target is :nesting(at) and setting.now is some(now) {
+      changed.nestings[at].max_levels = now
+    }
+  }
+
+  changed
+}
+
+fn Question.size(self, settings: [Setting]) -> Bound {
+  recordsize.analyze(with_settings(@sample, settings).schema(), @model).size
 }
 
 fn Question.size_with(self, settings: [Setting], at: Size, value: Int?) -> Bound {
@@ -31,6 +44,59 @@ fn Question.fits_with(self, settings: [Setting], at: Size, value: Int?) -> Bool 
   @size_with(settings, at, value).is_within(@budget)
 }
 
+// The tightest nesting limit that has these types.
+fn Question.named_by(self, types: [Text]) -> Size? {
+  List
+    .filled_by(@sample.nestings.size, at => Size(at))
+    .filter(at => Set.of(@sample.nestings[at].types) == Set.of(types))
+    .min_by(at => @sample.nestings[at].max_levels)
+}
+
+fn Question.fewest_levels(self) -> List<Setting> {
+  List.filled_by(@sample.nestings.size, at => {
+    was = @sample.nestings[at].max_levels
+    needs = @policy.nestings.filter(need => @named_by(need.types) == at)
+    Setting { target: :nesting(at), was, now: needs.map(need => need.minimum).max() else was }
+  })
+}
+
+// A record can use a path if it could grow without end there, were the limit taken away.
+fn can_use(sample: Sample, path: Str) -> Bool {
+  unlimited = sample.rewritten((shape, at) => {
+    if at != path { return shape }
+    if shape is :map(_, item, _) { shapes.list(item) } else { samples.with_limit(shape, none) }
+  })
+
+  causes = recordsize.analyze(unlimited.schema(), costs.json()).causes
+  causes.any(cause => cause.path == path and cause.reason is not :recursion(_))
+}
+
+fn Question.refusal(self) -> Refusal? {
+  plain = expected_refusal(@sample, @model, @budget, @needs)
+  if plain is some(:unknown_path(_) | :need_above_limit(_, _)) { return plain }
+
+  for need in @policy.nestings {
+    limit = @sample.nestings[@named_by(need.types) else return :unknown_nesting(need.types)]
+    if need.minimum > limit.max_levels { return :levels_above_limit(need.types, limit.max_levels) }
+  }
+
+  fewest = @fewest_levels()
+  for at, limit in @sample.nestings {
+    if not with_settings(@sample, fewest[..at + 1]).has_value(shapes.named("A"), []) {
+      return :no_record_left(limit.types)
+    }
+  }
+
+  shallowest = with_settings(@sample, fewest)
+  for need in @needs {
+    if need.minimum > 0 and can_use(@sample, need.path) and not can_use(shallowest, need.path) {
+      return :path_out_of_reach(need.path)
+    }
+  }
+
+  expected_refusal(shallowest, @model, @budget, @needs)
+}
+
 // Every limit at its minimum, in the order that settles a tie.
 fn Question.minimums(self) -> List<Setting> {
   smallest = @sample.rewritten((shape, path) => {
@@ -38,17 +104,19 @@ fn Question.minimums(self) -> List<Setting> {
   })
 
   (before, after) = (@sample.limited_places(), smallest.limited_places())
-  List.filled_by(before.size, at => Setting {
-    path: before[at].path,
+  lengths = List.filled_by(before.size, at => Setting {
+    target: :path(before[at].path),
     was: samples.limit_of(before[at].shape),
     now: samples.limit_of(after[at].shape),
   })
+
+  lengths + @fewest_levels()
 }
 
 // The next value up, or none if the limit can't go any higher.
 fn Question.next_value(self, setting: Setting) -> Int? {
   now = try setting.now
-  steps = @policy.steps else [now + 1]
+  steps = (if setting.target is :path(_) { @policy.steps } else { none }) else [now + 1]
   within = steps.filter(step => now < step <= (setting.was else @budget)).min()
   if within is none and setting.was is some(was) and now < was { was } else { within }
 }
@@ -85,11 +153,14 @@ fn Question.saving(self, settings: [Setting], at: Size) -> Bound {
 fn Question.spared_minimums(self) -> List<Setting> {
   var minimums = @minimums(), left = @policy.allowance
   first = @raised(minimums)
-  cuts = List
-    .filled_by(first.size, at => Size(at))
-    .filter(at => first[at].was is not none and first[at].now != first[at].was)
+  var cuts = List<((Int, Int), Text, Size)>()
+  for at, setting in first {
+    if setting.target is :path(path) and setting.was is not none and setting.now != setting.was {
+      cuts.push((@saving(first, at).rank(), path, at))
+    }
+  }
 
-  for at in cuts.sorted_by(at => (@saving(first, at).rank(), first[at].path[..])) {
+  for (_, _, at) in cuts.sorted() {
     if @saving(first, at) is :at_most(saving)
         and saving <= left
         and @fits_with(minimums, at, first[at].was) {
@@ -104,29 +175,70 @@ fn Question.spared_minimums(self) -> List<Setting> {
 fn Question.changes(self, settings: [Setting]) -> List<Change> {
   var changes = List<Change>()
   for at, setting in settings {
-    if setting.now is some(to) and setting.was != to {
+    if setting.target is :path(path) and setting.now is some(to) and setting.was != to {
       saving = @saving(settings, at)
-      changes.push(Change { path: setting.path, from: setting.was, to, saving })
+      changes.push(Change { path, from: setting.was, to, saving })
     }
   }
 
   changes.sorted_by(change => change.path[..])
 }
 
+fn Question.nesting_changes(self, settings: [Setting]) -> List<NestingChange> {
+  var changes = List<NestingChange>()
+  for at, setting in settings {
+    if setting is Setting { target: :nesting(position), was: some(from), now: some(to) }
+        and from != to {
+      types = @sample.nestings[position].types
+      changes.push(NestingChange { types, from, to, saving: @saving(settings, at) })
+    }
+  }
+
+  changes
+}
+
+// Some name a limit twice. A few name no limit, or ask for too much.
+fn draw_nesting_needs(edit rng: random.Rng, sample: Sample) -> List<NestingNeed> {
+  var needs = List<NestingNeed>()
+  for limit in sample.nestings + sample.nestings {
+    if rng.below(5) < 3 { continue }
+
+    var types = copy limit.types
+    rng.shuffle(edit types)
+    if rng.below(30) == 0 { _ = types.pop() }
+    minimum = if rng.below(2) == 0 { 1 } else { rng.below(limit.max_levels + 2) }
+    needs.push(need_levels(types, minimum))
+  }
+
+  needs
+}
+
+// Gives a sample more levels to lose, and perhaps a limit on all of its types.
+fn deepened(edit rng: random.Rng, take sample: Sample) -> Sample {
+  for edit limit in sample.nestings { limit.max_levels += rng.below(4) }
+  if rng.below(2) == 0 {
+    sample.nestings.push(shapes.nesting(["A", "B", "C"], 7 + rng.below(3)))
+  }
+
+  sample
+}
+
 // A list of steps may be empty, and have repeats, a 0 or a step that's over the budget.
-fn draw_policy(edit rng: random.Rng) -> Policy {
+fn draw_policy(edit rng: random.Rng, sample: Sample) -> Policy {
   steps: List<Whole>? = match rng.below(3) {
     0 => none
     1 => recordsize.round_steps()
     else => List<Whole>.filled_by(rng.below(7), _ => rng.below(2 << rng.below(10)))
   }
 
-  Policy { steps, allowance: if rng.below(3) == 0 { 0 } else { rng.below(8 << rng.below(14)) } }
+  allowance = if rng.below(3) == 0 { 0 } else { rng.below(8 << rng.below(14)) }
+  Policy { steps, allowance, nestings: draw_nesting_needs(edit rng, sample) }
 }
 
 fn draw_question(edit rng: random.Rng, drawn: Sample) -> Question {
-  sample = if rng.below(2) == 0 { drawn } else { with_wide_letters(drawn) }
-  policy = draw_policy(edit rng)
+  lettered = if rng.below(2) == 0 { drawn } else { with_wide_letters(drawn) }
+  sample = deepened(edit rng, lettered)
+  policy = draw_policy(edit rng, sample)
 
   // With no steps, the model tries every value up to the budget.
   budget = rng.below(32 << rng.below(if policy.steps is none { 5 } else { 10 }))
@@ -135,7 +247,7 @@ fn draw_question(edit rng: random.Rng, drawn: Sample) -> Question {
 }
 
 fn Question.check(self) {
-  expected = expected_refusal(@sample, @model, @budget, @needs)
+  expected = @refusal()
   schema = @sample.schema()
   proposal = recordsize.propose(schema, @model, @budget, @needs, @policy) catch refusal {
     expect refusal == expected
@@ -145,6 +257,7 @@ fn Question.check(self) {
   expect expected is none
   settings = @raised(@spared_minimums())
   expect proposal.changes == @changes(settings)
+  expect proposal.nesting_changes == @nesting_changes(settings)
   expect recordsize.analyze(proposal.schema, @model).size == @size(settings)
 }
 
@@ -152,4 +265,12 @@ test "a proposal has the limits and savings that the slow model gives" (seed: u6
   set_time_limit(120s)
   var rng = random.new(seed)
   for sample in samples.draw(seed, 10) { draw_question(edit rng, sample).check() }
+}
+
+test "so does one for types that hold each other" (seed: u64) {
+  set_time_limit(120s)
+  var rng = random.new(seed)
+  for _ in 0..10 {
+    draw_question(edit rng, samples.draw_nested(u64(rng.below(1 << 32)))).check()
+  }
 }

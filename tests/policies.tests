@@ -261,3 +261,14 @@ test "an unlimited recursion is still refused, unless fewer levels put it out of
   expect proposed(schema, 99, [], lowering(["Box"], 0))
     == ["nesting [Box]: 1 -> 0 (its saving is unbounded)", "4 bytes"]
 }
+
+test "at a tie, nesting limits go up in the schema's order, and one that isn't named stays" {
+  pair = define("T", record([field("a", named("A")), field("b", named("B"))]))
+  types = [pair, define("A", list(named("A"), 1)), define("B", list(named("B"), 1))]
+  schema = Schema.new(types, [nesting(["B"], 5), nesting(["A"], 5)])
+  both = Policy { nestings: [need_levels(["A"], 1), need_levels(["B"], 1)] }
+  expect proposed(schema, 25, [], both)
+    == ["nesting [B]: 5 -> 4 (saves 2)", "nesting [A]: 5 -> 3 (saves 4)", "25 bytes"]
+  expect proposed(schema, 25, [], lowering(["B"], 1))
+    == ["nesting [B]: 5 -> 2 (saves 6)", "25 bytes"]
+}

@@ -92,6 +92,25 @@ pub fn draw_tangled(seed: u64) -> Sample {
   Sample { definitions, nestings: [nesting(["T0"], 1 + rng.below(3))] }
 }
 
+// Returns types that hold each other, each with its own nesting limit, so that most of a record's
+// size comes from its depth.
+pub fn draw_nested(seed: u64) -> Sample {
+  var rng = random.new(seed)
+  definitions = type_names.map(name => {
+    target = shapes.named(pick(edit rng, type_names))
+    define(name, shapes.record([
+      field("text", draw_text(edit rng)),
+      field("own", shapes.list(shapes.named(name), 1 + rng.below(3))),
+      field(
+        "other",
+        if rng.below(2) == 0 { shapes.optional(target) } else { shapes.list(target, 2) },
+      ),
+    ]))
+  })
+
+  Sample { definitions, nestings: type_names.map(name => nesting([name], 1 + rng.below(3))) }
+}
+
 pub fn Sample.schema(self) -> Schema { Schema.new(@definitions, @nestings) }
 
 pub fn Sample.shape_of(self, name: Str) -> Shape {
