@@ -387,13 +387,12 @@ fn Search.lowest_draft(self) -> Draft {
 
 // Unrolling is slow, so this shares the layout of `nearby` if it has the same nesting limits.
 fn Search.schema_at(self, levels: [Whole], nearby: Schema) -> Schema {
-  node_limits = List.filled_by(@schema.node_limits.size, at => match @ranges[at] {
-    some(range) => some(range.value_at(levels[at], @steps))
-    none => @schema.node_limits[at]
+  node_limits = List.filled_by(@schema.node_limits.size, at => {
+    if @ranges[at] is none { @schema.node_limits[at] } else { some(@value_of(at, levels[at])) }
   })
 
   max_levels = List.filled_by(@schema.layout.nestings.size, at => {
-    @nesting_range(at).value_at(levels[@ranges.size + at], :every_value)
+    @value_of(@ranges.size + at, levels[@ranges.size + at])
   })
 
   Schema { ..nearby, node_limits }.with_levels(max_levels)
@@ -406,6 +405,12 @@ fn Search.fits(self, schema: Schema) -> Bool { worst.size_bound(schema, @model).
 fn Search.try_level(self, edit draft: Draft, limits: [Size], level: Whole) -> Bool {
   proved require @fits(draft.schema)
   claim @fits(draft.schema)
+
+  // Between one step and the next, there's nothing new to measure.
+  if limits.all(limit => @value_of(limit, level) == @value_of(limit, draft.levels[limit])) {
+    for limit in limits { draft.levels[limit] = level }
+    return true
+  }
 
   var levels = copy draft.levels
   for limit in limits { levels[limit] = level }
@@ -495,12 +500,20 @@ fn Search.without_idle_limits(self, take tightened: Schema) -> Schema {
   tightened
 }
 
-fn Search.range_of(self, limit: Size) -> Range {
-  if limit >= @ranges.size { return @nesting_range(limit - @ranges.size) }
-  @ranges[limit] else panic("only nodes that have a range are raised")
+fn Search.value_of(self, limit: Size, level: Whole) -> Whole {
+  if limit < @ranges.size {
+    @range_of(limit).value_at(level, @steps)
+  } else {
+    @range_of(limit).value_at(level, :every_value)
+  }
 }
 
-fn Search.nesting_range(self, at: Size) -> Range {
+fn Search.range_of(self, limit: Size) -> Range {
+  if limit < @ranges.size {
+    return @ranges[limit] else panic("only nodes that have a range are raised")
+  }
+
+  at = limit - @ranges.size
   Range {
     floor: @shallowest.layout.nestings[at].max_levels,
     ceiling: @schema.layout.nestings[at].max_levels,

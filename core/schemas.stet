@@ -116,10 +116,10 @@ internal fn Schema.max_levels(self) -> List<Whole> {
 
 // Lowers each map's count to the number of keys that it can have. Measure this schema, and not the
 // one that's stated.
-internal fn Schema.capped(take self) -> Schema {
-  claim identical(result.layout, (old self).layout)
+internal fn Schema.capped(self) -> Schema {
+  claim identical(result.layout, @layout)
   claim every record: Value {
-    if (old self).accepts(record) { result.accepts(record) }
+    if @accepts(record) { result.accepts(record) }
   }
 
   capacities = List.filled_by(@node_limits.size, at => capacity(@layout.nodes, @node_limits, at))

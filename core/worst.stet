@@ -42,9 +42,9 @@ pub fn worst_record(table: [Worst?]) -> Worst {
   table[0] else panic("Schema.new refuses a schema that has no valid record")
 }
 
-pub fn size_bound(take stated: Schema, model: CostModel) -> Bound {
+pub fn size_bound(stated: Schema, model: CostModel) -> Bound {
   claim every record: Value {
-    if (old stated).accepts(record) { result.covers((old stated).size_of(record, model)) }
+    if stated.accepts(record) { result.covers(stated.size_of(record, model)) }
   }
 
   schema = stated.capped()

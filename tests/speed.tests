@@ -2,7 +2,7 @@
 // `set_time_limit` would take that limit away.
 
 import random
-import recordsize { Schema }
+import recordsize { Policy, Schema }
 import ../costs
 import ../shapes {
   Case, Shape, bytes, case, define, field, list, named, nesting, optional, record, variant,
@@ -52,4 +52,18 @@ test "a deep recursion is quick to measure when an empty list cuts a cycle insid
   types = [define("Folder", folder), define("File", file), define("Link", link)]
   report = recordsize.analyze(Schema.new(types, [nesting(["Folder"], 4000)]), costs.json())
   expect (report.size, report.depth) == (:overflow, :at_most(3 * 4000 + 1))
+}
+
+test "a proposal is quick when few steps leave each limit a round of its own" {
+  fields = List.filled_by(400, at => field("f{at.zero_pad(3)}", bytes(256 + at)))
+  schema = Schema.new([define("T", record(fields))])
+  proposal = recordsize.propose(schema, costs.cbor(), 4000, [], Policy { steps: List() })
+  expect proposal.changes.size == 396
+}
+
+test "a deep nesting limit is quick to lower" {
+  chain = Schema.new([define("T", list(named("T"), 1))], [nesting(["T"], 4000)])
+  policy = Policy { nestings: [recordsize.need_levels(["T"], 1)] }
+  proposal = recordsize.propose(chain, costs.cbor(), 3000, [], policy)
+  expect proposal.nesting_changes.map(change => change.to) == [3000]
 }
