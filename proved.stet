@@ -1,7 +1,10 @@
 // The package's main rules, from the shapes that a user writes to the answer that they get.
 
-import ./recordsize { Need, Schema, analyze, propose }
-import ./core/records { Record, is_valid_record, record_depth, record_is_accepted, record_size }
+import ./recordsize { Need, Policy, Schema, analyze, propose }
+import ./core/records {
+  Record, changed_record_is_accepted, is_valid_record, is_within_levels, record_depth,
+  record_is_accepted, record_size,
+}
 import ./costs { CostModel, Whole }
 import ./shapes { Definition, Nesting }
 
@@ -32,19 +35,33 @@ pub proof fn no_record_is_over_budget_after_the_changes(
   model: CostModel,
   budget: Whole,
   needs: [Need],
+  policy: Policy,
   record: Record,
 ) {
   claim if Schema.new(definitions, nestings, max_states) returns schema
-      and propose(schema, model, budget, needs) returns proposal
-      and is_valid_record(definitions, nestings, proposal.changes, record) {
+      and propose(schema, model, budget, needs, policy) returns proposal
+      and is_valid_record(definitions, nestings, proposal.changes, record)
+      and is_within_levels(proposal.nesting_changes, record) {
     record_size(model, record) <= budget
   }
 
   if Schema.new(definitions, nestings, max_states) returns schema
-      and propose(schema, model, budget, needs) returns proposal
-      and is_valid_record(definitions, nestings, proposal.changes, record) {
-    record_is_accepted(
-      definitions, nestings, schema, proposal.changes, proposal.schema, model, record,
-    )
+      and propose(schema, model, budget, needs, policy) returns proposal
+      and is_valid_record(definitions, nestings, proposal.changes, record)
+      and is_within_levels(proposal.nesting_changes, record) {
+    changed_record_is_accepted(definitions, nestings, schema, proposal, model, record)
+  }
+}
+
+// Whether there's a proposal doesn't depend on a policy's steps or its allowance.
+pub proof fn steps_and_sparing_never_cause_a_refusal(
+  schema: Schema,
+  model: CostModel,
+  budget: Whole,
+  needs: [Need],
+  policy: Policy,
+) {
+  claim if propose(schema, model, budget, needs, Policy { nestings: policy.nestings }) returns _ {
+    not (propose(schema, model, budget, needs, policy) fails _)
   }
 }

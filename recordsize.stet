@@ -5,6 +5,7 @@ pub module
 
 import ./core/bounds
 import ./core/causes
+import ./core/nestings
 import ./core/policies
 import ./core/problems
 import ./core/proposals
@@ -70,7 +71,8 @@ pub fn need_levels(take types: List<Text>, minimum: Whole) -> NestingNeed {
 pub fn round_steps() -> List<Whole> { policies.round_steps() }
 
 // Tightens length and count limits until every valid record fits a budget of bytes. The largest
-// limits are cut first. One that has no stated need may be cut to one character, byte or item.
+// limits are cut first. One that has no stated need may be cut to one character, byte or item. A
+// policy can keep them to steps, spare those that save little, and let nesting limits be cut too.
 pub fn propose(
   schema: Schema,
   model: CostModel,
@@ -86,25 +88,50 @@ pub fn propose(
     every stated in needs { proposals.meets(result.schema, stated) }
   }
 
-  // Nothing that has no stated need is cut so far that it has to be empty.
+  claim if succeeds {
+    every stated in policy.nestings { proposals.meets_levels(result.schema, stated) }
+  }
+
+  // No length or count that has no stated need is cut so far that it has to be empty.
   claim if succeeds { proposals.empties_nothing(schema, result.schema, needs) }
 
   // No limit is looser than it was, and nothing else has changed.
   claim if succeeds { proposals.is_tightening(schema, result.schema) }
 
-  // The list of changes says exactly how the two schemas differ.
+  // A nesting limit only changes if the policy names it.
+  claim if succeeds {
+    nestings.only_lowers_named(schema, result.schema, policy.nestings)
+  }
+
+  // With steps, each changed length or count is a step or its minimum.
+  claim if succeeds and policy.steps is some(steps) {
+    proposals.keeps_to_steps(schema, result.schema, needs, steps)
+  }
+
+  // The lists of changes say exactly how the two schemas differ.
   claim if succeeds {
     proposals.are_the_changes(result.changes, schema, result.schema)
+      and proposals.are_the_nesting_changes(result.nesting_changes, schema, result.schema)
   }
 
   // There's always a proposal if the schema allows the needs, and the minimums fit the budget.
+  claim if policy.nestings.is_empty() {
+    succeeds
+      == ((every stated in needs { proposals.meets(schema, stated) })
+        and proposals.minimums_fit(schema, model, budget, needs))
+  }
+
+  // If nesting limits are named, their fewest levels count too. Steps and sparing never do.
   claim succeeds
     == ((every stated in needs { proposals.meets(schema, stated) })
-      and proposals.minimums_fit(schema, model, budget, needs))
+      and nestings.at_fewest_levels(schema, policy.nestings) returns shallowest
+      and proposals.need_out_of_reach(schema, shallowest, needs) is none
+      and proposals.minimums_fit(shallowest, model, budget, needs))
 
   // The budget is only blamed if the minimums don't fit it.
   claim if fails :over_budget(_) | :unlimited_recursion(_) {
-    not proposals.minimums_fit(schema, model, budget, needs)
+    nestings.at_fewest_levels(schema, policy.nestings) returns shallowest
+      and not proposals.minimums_fit(shallowest, model, budget, needs)
   }
 
   proposals.propose(schema, model, budget, needs, policy)

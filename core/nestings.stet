@@ -1,5 +1,7 @@
 // Finds how far a policy lets each of a schema's nesting limits be lowered.
 
+part proofs/nestings
+
 import ../shapes { Nesting }
 import ./bounds { Whole }
 import ./policies { NestingNeed }
@@ -8,11 +10,43 @@ import ./schemas { Schema }
 
 // Lowers each nesting limit that's named to the fewest levels that are needed.
 pub fn at_fewest_levels(schema: Schema, needs: [NestingNeed]) -> Schema fails Refusal {
+  claim if needs.is_empty() { succeeds and identical(result, schema) }
+  claim if succeeds {
+    is_no_deeper(schema, result) and result.node_limits == schema.node_limits
+  }
+
+  claim if succeeds { only_lowers_named(schema, result, needs) }
+  claim if succeeds {
+    every need in needs { has_levels(result.layout.nestings, need) }
+  }
+
+  // Each limit that's named is as low as the needs let it go.
+  claim if succeeds {
+    every need in needs {
+      any nesting in result.layout.nestings {
+        is_named(nesting, need.types) and are_called_for(nesting, nesting.max_levels, needs)
+      }
+    }
+  }
+
+  claim (succeeds or fails :no_record_left(_))
+    == every need in needs { has_levels(schema.layout.nestings, need) }
+  claim if fails {
+    fails :unknown_nesting(_) | :levels_above_limit(_, _) | :no_record_left(_)
+  }
+
   fewest = fewest_levels(schema.layout.nestings, needs)
 
   // One at a time, to find the one at fault.
   var shallowest = copy schema
   for at, levels in fewest {
+    invariant is_no_deeper(schema, shallowest) and shallowest.node_limits == schema.node_limits
+    invariant if needs.is_empty() { identical(shallowest, schema) }
+    invariant every i, was in schema.layout.nestings {
+      shallowest.layout.nestings[i].max_levels
+        == if i < at { fewest[i] else was.max_levels } else { was.max_levels }
+    }
+
     shallowest = shallowest.with_levels_at(at, levels else continue)
       else fail :no_record_left(schema.layout.nestings[at].types)
   }
@@ -22,8 +56,15 @@ pub fn at_fewest_levels(schema: Schema, needs: [NestingNeed]) -> Schema fails Re
 
 // The largest minimum for each nesting limit, or none if it isn't named.
 fn fewest_levels(nestings: [Nesting], needs: [NestingNeed]) -> List<Whole?> fails Refusal {
+  claim succeeds == every need in needs { has_levels(nestings, need) }
+  claim if fails { fails :unknown_nesting(_) | :levels_above_limit(_, _) }
+  claim if succeeds { are_fewest(result, nestings, needs) }
+
   var fewest = List<Whole?>.filled(nestings.size, none)
-  for need in needs {
+  for done, need in needs {
+    invariant are_fewest(fewest, nestings, needs[..done])
+    invariant every earlier in needs[..done] { has_levels(nestings, earlier) }
+
     at = find_named(nestings, need.types) else fail :unknown_nesting(need.types)
     if need.minimum > nestings[at].max_levels {
       fail :levels_above_limit(need.types, nestings[at].max_levels)
@@ -37,6 +78,12 @@ fn fewest_levels(nestings: [Nesting], needs: [NestingNeed]) -> List<Whole?> fail
 
 // If several limits have these types, only the tightest has any effect.
 fn find_named(nestings: [Nesting], types: [Text]) -> Size? {
+  claim if result is some(at) {
+    is_tightest(nestings, types, at)
+  } else {
+    every nesting in nestings { not is_named(nesting, types) }
+  }
+
   var found: Size? = none
   for at, nesting in nestings {
     if not has_exactly(nesting, types) { continue }
@@ -48,5 +95,44 @@ fn find_named(nestings: [Nesting], types: [Text]) -> Size? {
 }
 
 fn has_exactly(nesting: Nesting, types: [Text]) -> Bool {
+  claim result == is_named(nesting, types)
+
   types.all(name => nesting.types.has(name)) and nesting.types.all(name => types.has(name))
+}
+
+// What a proposal promises of nesting limits
+
+// The shapes are the same, and so are the nesting limits, except that some may have fewer levels.
+pub spec fn is_no_deeper(before: Schema, after: Schema) -> Bool {
+  after.layout.nodes == before.layout.nodes
+    and after.layout.nestings.size == before.layout.nestings.size
+    and every at, was in before.layout.nestings {
+      after.layout.nestings[at].types == was.types
+        and after.layout.nestings[at].max_levels <= was.max_levels
+    }
+}
+
+// The nesting limit exists, and allows at least the need's minimum.
+pub spec fn has_levels(nestings: [Nesting], need: NestingNeed) -> Bool {
+  (any nesting in nestings { is_named(nesting, need.types) }) and every nesting in nestings {
+    not is_named(nesting, need.types) or nesting.max_levels >= need.minimum
+  }
+}
+
+pub spec fn only_lowers_named(before: Schema, after: Schema, needs: [NestingNeed]) -> Bool {
+  after.layout.nestings.size == before.layout.nestings.size
+    and every at, was in before.layout.nestings {
+      after.layout.nestings[at].max_levels == was.max_levels
+        or any need in needs { is_named(was, need.types) }
+    }
+}
+
+// One of the needs stops a nesting limit from having fewer levels than these.
+spec fn are_called_for(nesting: Nesting, levels: Int, needs: [NestingNeed]) -> Bool {
+  any need in needs { is_named(nesting, need.types) and need.minimum == levels }
+}
+
+spec fn is_named(nesting: Nesting, types: [Text]) -> Bool {
+  (every name in types { nesting.types.has(name) })
+    and every name in nesting.types { types.has(name) }
 }

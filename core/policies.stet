@@ -30,11 +30,24 @@ pub fn round_steps() -> List<Whole> {
 pub type Steps = every_value | ascending(List<Whole>)
 
 pub fn Steps.of(policy: Policy) -> Steps {
+  claim every value: Whole {
+    if result.has(value) {
+      policy.steps is none or (policy.steps is some(steps) and steps.has(value))
+    }
+  }
+
   if policy.steps is some(steps) { :ascending(steps.sorted()) } else { :every_value }
 }
 
 // The highest step that isn't above `most`, or 0 if there's none.
 pub fn Steps.round_down(self, most: Whole) -> Whole {
+  claim result <= most and (result == 0 or @has(result))
+
   :ascending(steps) = self else return most
   steps[..steps.partition_point(step => step <= most)].last() else 0
+}
+
+pub spec fn Steps.has(self, value: Int) -> Bool {
+  :ascending(steps) = self else return true
+  any step in steps { step == value }
 }

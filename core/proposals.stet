@@ -8,13 +8,13 @@
 part proofs/proposals
 
 import ../costs { CostModel }
-import ../shapes { Alphabet }
+import ../shapes { Alphabet, Nesting }
 import ./bounds { Bound, Whole }
 import ./causes { Cause, causes_in }
 import ./keys
-import ./nestings { at_fewest_levels }
+import ./nestings { at_fewest_levels, has_levels, is_no_deeper, only_lowers_named }
 import ./outlines { Kind, Node, key_of }
-import ./policies { Policy, Steps }
+import ./policies { NestingNeed, Policy, Steps }
 import ./reports { report_on }
 import ./schemas { Schema }
 import ./values { Value, has_limit, is_in, is_limited_at, units_in }
@@ -109,11 +109,33 @@ pub fn propose(
     every need in needs { meets(result.schema, need) }
   }
 
+  claim if succeeds {
+    are_the_nesting_changes(result.nesting_changes, schema, result.schema)
+  }
+
+  claim if succeeds { only_lowers_named(schema, result.schema, policy.nestings) }
+  claim if succeeds {
+    every need in policy.nestings { meets_levels(result.schema, need) }
+  }
+
+  claim if succeeds and policy.steps is some(steps) {
+    keeps_to_steps(schema, result.schema, needs, steps)
+  }
+
   claim succeeds
     == ((every need in needs { meets(schema, need) })
-      and minimums_fit(schema, model, budget, needs))
+      and at_fewest_levels(schema, policy.nestings) returns shallowest
+      and need_out_of_reach(schema, shallowest, needs) is none
+      and minimums_fit(shallowest, model, budget, needs))
+  claim if policy.nestings.is_empty() {
+    succeeds
+      == ((every need in needs { meets(schema, need) })
+        and minimums_fit(schema, model, budget, needs))
+  }
+
   claim if fails :over_budget(_) | :unlimited_recursion(_) {
-    not minimums_fit(schema, model, budget, needs)
+    at_fewest_levels(schema, policy.nestings) returns shallowest
+      and not minimums_fit(shallowest, model, budget, needs)
   }
 
   for need in needs { check_need(schema, need) }
@@ -168,7 +190,9 @@ fn most_allowed(schema: Schema, at: Size) -> Whole? {
 }
 
 // The path of the first need above 0 that a valid record could use, but can't with fewer levels.
-fn need_out_of_reach(schema: Schema, shallowest: Schema, needs: [Need]) -> Text? {
+pub fn need_out_of_reach(schema: Schema, shallowest: Schema, needs: [Need]) -> Text? {
+  claim if identical(shallowest, schema) { result is none }
+
   if shallowest.max_levels() == schema.max_levels() { return none }
 
   (before, after) = (limits_that_matter(schema), limits_that_matter(shallowest))
@@ -186,9 +210,7 @@ fn need_out_of_reach(schema: Schema, shallowest: Schema, needs: [Need]) -> Text?
 // A need for a map's entries is also a need for keys that are long enough to tell them apart.
 fn key_needs(schema: Schema, needs: [Need]) -> List<Need> {
   claim every need in needs { has_key_needs(schema.layout.nodes, need, result) }
-  claim every implied in result {
-    is_key_minimum(schema.layout.nodes, needs, implied.path, implied.minimum)
-  }
+  claim are_key_minimums(schema.layout.nodes, needs, result)
 
   nodes = schema.layout.nodes
   var implied = List<Need>()
@@ -244,17 +266,22 @@ data Range { floor: Whole, ceiling: Whole } where floor <= ceiling
 
 // The value of a limit when the search is at a level.
 fn Range.value_at(self, level: Whole, steps: Steps) -> Whole {
+  claim @has(result, steps)
+
   if level >= @ceiling { @ceiling } else { max(@floor, steps.round_down(level)) }
 }
 
 // Returns each node's range, or none if it has no limit that could matter. A limit that's missing
 // can go up to `highest`.
 fn ranges_for(schema: Schema, highest: Whole, needs: [Need], implied: [Need]) -> List<Range?> {
+  proved require are_key_minimums(schema.layout.nodes, needs, implied)
   claim result.size == schema.node_limits.size
   claim every at, found in result {
     if found is some(range) {
       is_allowed(range, schema.layout.nodes[at], schema.node_limits[at], needs + implied)
         and keeps_room(schema.layout.nodes[at], schema.node_limits[at], range.floor, needs)
+        and is_called_for(schema.layout.nodes, needs, schema.layout.nodes[at], range.floor)
+        and (schema.node_limits[at] is not none or range.ceiling == max(highest, range.floor))
     }
   }
 
@@ -271,6 +298,8 @@ fn ranges_for(schema: Schema, highest: Whole, needs: [Need], implied: [Need]) ->
 fn range_for(node: Node, limit: Whole?, highest: Whole, needs: [Need], implied: [Need]) -> Range {
   claim is_allowed(result, node, limit, needs + implied)
   claim keeps_room(node, limit, result.floor, needs)
+  claim result.floor == floor_for(node, limit, needs, implied)
+  claim limit is not none or result.ceiling == max(highest, result.floor)
 
   floor = floor_for(node, limit, needs, implied)
   Range { floor, ceiling: limit else max(highest, floor) }
@@ -343,6 +372,11 @@ type Search {
 data Draft { levels: List<Whole>, schema: Schema }
 
 fn Search.proposal(self) -> Proposal {
+  proved require @is_ready()
+  claim @offers(result.schema) and always_fits(result.schema, @model, @budget)
+  claim are_the_changes(result.changes, @schema, result.schema)
+  claim are_the_nesting_changes(result.nesting_changes, @schema, result.schema)
+
   var draft = @lowest_draft()
   if not @fits(draft.schema) {
     panic("the limits that have no range can't break the budget")
@@ -360,6 +394,10 @@ fn Search.proposal(self) -> Proposal {
 // Takes the limits that aren't worth cutting out of the search, so that they keep their old values.
 // Returns whether there were any.
 fn Search.spare(edit self, changes: [Change], allowance: Whole) -> Bool {
+  proved require @is_ready()
+  claim identical(self, Search { ..old self, ranges: @ranges }) and @is_ready()
+  claim every at, range in @ranges { range is none or range == (old @ranges)[at] }
+
   var left = allowance, has_spared = false
 
   // The changes are in order of path, and the sort is stable.
@@ -381,12 +419,18 @@ fn Search.spare(edit self, changes: [Change], allowance: Whole) -> Bool {
 }
 
 fn Search.lowest_draft(self) -> Draft {
+  proved require @is_ready()
+  claim @offers(result.schema)
+
   levels = List.filled(@ranges.size + @schema.layout.nestings.size, Whole(0))
   Draft { schema: @schema_at(levels, @shallowest), levels }
 }
 
 // Unrolling is slow, so this shares the layout of `nearby` if it has the same nesting limits.
 fn Search.schema_at(self, levels: [Whole], nearby: Schema) -> Schema {
+  proved require @is_ready() and is_no_deeper(@schema, nearby)
+  claim @offers(result)
+
   node_limits = List.filled_by(@schema.node_limits.size, at => {
     if @ranges[at] is none { @schema.node_limits[at] } else { some(@value_of(at, levels[at])) }
   })
@@ -399,12 +443,16 @@ fn Search.schema_at(self, levels: [Whole], nearby: Schema) -> Schema {
     else panic("more than the fewest levels leave a valid record too")
 }
 
-fn Search.fits(self, schema: Schema) -> Bool { worst.size_bound(schema, @model).is_within(@budget) }
+fn Search.fits(self, schema: Schema) -> Bool {
+  claim if result { always_fits(schema, @model, @budget) }
+
+  worst.size_bound(schema, @model).is_within(@budget)
+}
 
 // Sets some limits to a level, unless that would break the budget.
 fn Search.try_level(self, edit draft: Draft, limits: [Size], level: Whole) -> Bool {
-  proved require @fits(draft.schema)
-  claim @fits(draft.schema)
+  proved require @could_propose(draft.schema)
+  claim @could_propose(draft.schema)
 
   // Between one step and the next, there's nothing new to measure.
   if limits.all(limit => @value_of(limit, level) == @value_of(limit, draft.levels[limit])) {
@@ -423,8 +471,8 @@ fn Search.try_level(self, edit draft: Draft, limits: [Size], level: Whole) -> Bo
 
 // Each round stops at least one limit, since they didn't all fit one level higher.
 fn Search.raise_all(self, edit draft: Draft) {
-  proved require @fits(draft.schema)
-  claim @fits(draft.schema)
+  proved require @could_propose(draft.schema)
+  claim @could_propose(draft.schema)
 
   var rising = List
     .filled_by(draft.levels.size, at => Size(at))
@@ -440,9 +488,9 @@ fn Search.raise_all(self, edit draft: Draft) {
 // ones that it set. A variant can have a round for each case, in which nearly all of them still
 // fit, so it tries as many at once as it can.
 fn Search.raise_each(self, edit draft: Draft, limits: [Size], level: Whole) -> List<Size> {
-  proved require @fits(draft.schema)
+  proved require @could_propose(draft.schema)
   decreases limits.size
-  claim @fits(draft.schema)
+  claim @could_propose(draft.schema)
 
   if @try_level(edit draft, limits, level) { return copy limits }
   if limits.size <= 1 { return [] }
@@ -458,8 +506,8 @@ fn Search.raise_each(self, edit draft: Draft, limits: [Size], level: Whole) -> L
 
 // Finds the highest level at which these limits all fit, and leaves them there.
 fn Search.raise_together(self, edit draft: Draft, limits: [Size]) -> Whole {
-  proved require @fits(draft.schema)
-  claim @fits(draft.schema)
+  proved require @could_propose(draft.schema)
+  claim @could_propose(draft.schema)
 
   var low: Whole = 0, high: Whole = 0
   for limit in limits {
@@ -480,12 +528,8 @@ fn Search.raise_together(self, edit draft: Draft, limits: [Size]) -> Whole {
 // Takes back each added limit that the budget never stopped and that isn't needed, such as the
 // count of a map that runs out of keys first.
 fn Search.without_idle_limits(self, take tightened: Schema) -> Schema {
-  claim identical(result.layout, (old tightened).layout)
-  claim every at, limit in result.node_limits {
-    limit == (old tightened).node_limits[at] or (limit is none and @schema.node_limits[at] is none)
-  }
-
-  claim if always_fits(old tightened, @model, @budget) { always_fits(result, @model, @budget) }
+  proved require @could_propose(tightened)
+  claim @could_propose(result)
 
   for at, found in @ranges {
     range = found else continue
@@ -538,6 +582,7 @@ fn changes_between(before: Schema, after: Schema, model: CostModel) -> List<Chan
 
 fn nesting_changes_between(before: Schema, after: Schema, model: CostModel) -> List<NestingChange> {
   require after.layout.nestings.size == before.layout.nestings.size
+  claim are_the_nesting_changes(result, before, after)
 
   size = worst.size_bound(after, model)
   var changes = List<NestingChange>()
@@ -545,7 +590,8 @@ fn nesting_changes_between(before: Schema, after: Schema, model: CostModel) -> L
     (from, to) = (nesting.max_levels, after.layout.nestings[at].max_levels)
     if from == to { continue }
 
-    undone = after.with_levels_at(at, from) else panic("more levels leave a valid record too")
+    undone =
+      (copy after).with_levels_at(at, from) else panic("more levels leave a valid record too")
     saving = growth(size, worst.size_bound(undone, model))
     changes.push(NestingChange { types: nesting.types, from, to, saving })
   }
@@ -570,7 +616,7 @@ pub spec fn always_fits(schema: Schema, model: CostModel, budget: Int) -> Bool {
 
 // Only limits have changed, and none has been raised or removed.
 pub spec fn is_tightening(before: Schema, after: Schema) -> Bool {
-  identical(after.layout, before.layout) and every at, limit in before.node_limits {
+  is_no_deeper(before, after) and every at, limit in before.node_limits {
     if limit is some(was) { after.node_limits[at] is some(now) and now <= was } else { true }
   }
 }
@@ -620,12 +666,50 @@ spec fn is_change_at(change: Change, before: Schema, after: Schema, at: Int) -> 
     and change.from != change.to
 }
 
+// Every nesting limit that was lowered is listed, and nothing else is.
+pub spec fn are_the_nesting_changes(
+  changes: [NestingChange],
+  before: Schema,
+  after: Schema,
+) -> Bool {
+  after.layout.nestings.size == before.layout.nestings.size
+    and (every at, was in before.layout.nestings {
+      after.layout.nestings[at].max_levels == was.max_levels
+        or any change in changes { is_nesting_change(change, was, after.layout.nestings[at]) }
+    })
+    and every change in changes {
+      any at, was in before.layout.nestings {
+        is_nesting_change(change, was, after.layout.nestings[at])
+      }
+    }
+}
+
+spec fn is_nesting_change(change: NestingChange, was: Nesting, now: Nesting) -> Bool {
+  change.types == was.types
+    and change.from == was.max_levels
+    and change.to == now.max_levels
+    and change.from != change.to
+}
+
+// Each length or count that has changed is a step, or else as low as it may go.
+pub spec fn keeps_to_steps(before: Schema, after: Schema, needs: [Need], steps: [Whole]) -> Bool {
+  after.node_limits.size == before.node_limits.size and every at, node in before.layout.nodes {
+    after.node_limits[at] == before.node_limits[at]
+      or (after.node_limits[at] is some(now)
+        and (steps.has(now) or is_called_for(before.layout.nodes, needs, node, now)))
+  }
+}
+
 // The need's path exists, and allows at least its minimum.
 pub spec fn meets(schema: Schema, need: Need) -> Bool {
   (any node in schema.layout.nodes { is_about(need, node) })
     and every at, node in schema.layout.nodes {
       not is_about(need, node) or allows(schema, at, need.minimum)
     }
+}
+
+pub spec fn meets_levels(schema: Schema, need: NestingNeed) -> Bool {
+  has_levels(schema.layout.nestings, need)
 }
 
 // A node's limit is at least `count`, and if it's a map, it has that many different keys too. No

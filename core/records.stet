@@ -7,7 +7,9 @@ import ../costs { CostModel }
 import ../shapes { Definition, Field, Nesting, Shape }
 import ./bounds { Whole }
 import ./outlines { Label, Node, has_body, is_outline_of, lays_out, lays_out_case, lays_out_field }
-import ./proposals { Change, are_the_changes }
+import ./proposals {
+  Change, NestingChange, Proposal, are_the_changes, are_the_nesting_changes, is_tightening,
+}
 import ./schemas { Schema }
 import ./values {
   Value, depth_of, frame_bytes, greatest, has_distinct_keys, integer_bytes, is_in, is_valid,
@@ -47,6 +49,13 @@ pub spec fn is_valid_record(
     and name == root.name
     and has_shape(definitions, changes, root.shape, spelled(name), inner)
     and every nesting in nestings { levels_in(nesting, record) <= nesting.max_levels }
+}
+
+// Whether a record is within each nesting limit that was lowered.
+pub spec fn is_within_levels(changes: [NestingChange], record: Record) -> Bool {
+  every change in changes {
+    levels_in(Nesting { types: change.types, max_levels: change.to }, record) <= change.to
+  }
 }
 
 pub spec fn has_shape(

@@ -91,6 +91,14 @@ internal fn Schema.with_limit_at(self, at: Size, max: Whole?) -> Schema {
 // valid record. It's only unrolled again if one of them differs.
 internal fn Schema.with_levels(take self, levels: [Whole]) -> Schema? {
   require levels.size == @layout.nestings.size
+  claim if result is some(changed) {
+    changed.layout.nodes == (old self).layout.nodes
+      and changed.node_limits == (old self).node_limits
+      and changed.layout.nestings.size == levels.size
+      and every at, nesting in changed.layout.nestings {
+        nesting.types == (old self).layout.nestings[at].types and nesting.max_levels == levels[at]
+      }
+  }
 
   if levels == @max_levels() { return self }
 
@@ -104,7 +112,7 @@ internal fn Schema.with_levels(take self, levels: [Whole]) -> Schema? {
   Schema { layout: Frozen.of(layout), node_limits: @node_limits }
 }
 
-internal fn Schema.with_levels_at(self, at: Size, max_levels: Whole) -> Schema? {
+internal fn Schema.with_levels_at(take self, at: Size, max_levels: Whole) -> Schema? {
   var levels = @max_levels()
   levels[at] = max_levels
   @with_levels(levels)

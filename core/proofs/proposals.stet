@@ -15,9 +15,36 @@ spec fn has_key_needs(nodes: [Node], need: Need, implied: [Need]) -> Bool {
   }
 }
 
+spec fn are_key_minimums(nodes: [Node], needs: [Need], implied: [Need]) -> Bool {
+  every need in implied { is_key_minimum(nodes, needs, need.path, need.minimum) }
+}
+
+spec fn Range.has(self, value: Int, steps: Steps) -> Bool {
+  value == @floor or value == @ceiling or (@floor < value < @ceiling and steps.has(value))
+}
+
+spec fn Search.is_ready(self) -> Bool {
+  @ranges.size == @schema.node_limits.size and is_no_deeper(@schema, @shallowest)
+}
+
+// Each of a schema's limits is either as it was, or in its range.
+spec fn Search.offers(self, schema: Schema) -> Bool {
+  @is_ready()
+    and is_no_deeper(@schema, schema)
+    and is_no_deeper(schema, @shallowest)
+    and every at, limit in schema.node_limits {
+      limit == @schema.node_limits[at]
+        or (@ranges[at] is some(range) and limit is some(value) and range.has(value, @steps))
+    }
+}
+
+spec fn Search.could_propose(self, schema: Schema) -> Bool {
+  @offers(schema) and always_fits(schema, @model, @budget)
+}
+
 // No limit that was at least a need's minimum has gone below it.
 spec fn keeps_minimums(before: Schema, after: Schema, needs: [Need]) -> Bool {
-  identical(after.layout, before.layout) and every need in needs {
+  after.layout.nodes == before.layout.nodes and every need in needs {
     every at, node in before.layout.nodes {
       if is_about(need, node) and (before.node_limits[at] else need.minimum) >= need.minimum {
         (after.node_limits[at] else need.minimum) >= need.minimum

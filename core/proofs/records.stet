@@ -3,7 +3,7 @@
 
 part of records
 
-// `changed` is the schema with the changes made.
+// `changed` is the schema with the changes made, and `nestings` are its nesting limits.
 pub proof fn record_is_accepted(
   definitions: [Definition],
   nestings: [Nesting],
@@ -13,7 +13,8 @@ pub proof fn record_is_accepted(
   model: CostModel,
   record: Record,
 ) {
-  require schema.describes(definitions, nestings), identical(changed.layout, schema.layout)
+  require is_outline_of(schema.layout.nodes, schema.node_limits, definitions)
+  require changed.layout.nodes == schema.layout.nodes, changed.layout.nestings == nestings
   require are_the_changes(changes, schema, changed)
   require is_valid_record(definitions, nestings, changes, record)
   claim any value: Value {
@@ -40,6 +41,36 @@ pub proof fn record_is_accepted(
     // This is the value that the claim says exists.
     prove changed.accepts(holder(0, [value_of(world.nodes, body, held)]))
   }
+}
+
+pub proof fn changed_record_is_accepted(
+  definitions: [Definition],
+  nestings: [Nesting],
+  schema: Schema,
+  proposal: Proposal,
+  model: CostModel,
+  record: Record,
+) {
+  spec changed = proposal.schema
+
+  require schema.describes(definitions, nestings), is_tightening(schema, changed)
+  require are_the_changes(proposal.changes, schema, changed)
+  require are_the_nesting_changes(proposal.nesting_changes, schema, changed)
+  require is_valid_record(definitions, nestings, proposal.changes, record)
+  require is_within_levels(proposal.nesting_changes, record)
+
+  claim any value: Value {
+    changed.accepts(value) and changed.size_of(value, model) == record_size(model, record)
+  }
+
+  lowered = changed.layout.nestings
+  prove every at, nesting in lowered { levels_in(nesting, record) <= nesting.max_levels } by {
+    prove nesting == nestings[at] or any change in proposal.nesting_changes {
+      nesting == Nesting { types: change.types, max_levels: change.to }
+    }
+  }
+
+  record_is_accepted(definitions, lowered, schema, proposal.changes, changed, model, record)
 }
 
 spec data World {
