@@ -61,10 +61,7 @@ fn fewest_levels(nestings: [Nesting], needs: [NestingNeed]) -> List<Whole?> fail
   claim if succeeds { are_fewest(result, nestings, needs) }
 
   var fewest = List<Whole?>.filled(nestings.size, none)
-  for done, need in needs {
-    invariant are_fewest(fewest, nestings, needs[..done])
-    invariant every earlier in needs[..done] { has_levels(nestings, earlier) }
-
+  for need in needs {
     at = find_named(nestings, need.types) else fail :unknown_nesting(need.types)
     if need.minimum > nestings[at].max_levels {
       fail :levels_above_limit(need.types, nestings[at].max_levels)

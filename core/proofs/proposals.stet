@@ -64,11 +64,9 @@ proof fn need_is_met(before: Schema, after: Schema, needs: [Need], need: Need) {
   prove every at, node in nodes {
     if is_about(need, node) { allows(after, at, need.minimum) }
   } by {
-    prove allows(before, at, need.minimum)
     if key_of(nodes, node) is some(key) and nodes[key].kind is :text(rule) {
       was = before.node_limits[key] else Int.max_value()
       now = after.node_limits[key] else Int.max_value()
-      keys.longer_has_more(rule, 0, now)
       if needs.first_where(
         other => other.path == nodes[key].path
           and keys.is_shortest(rule, need.minimum, other.minimum)

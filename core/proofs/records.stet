@@ -36,7 +36,6 @@ pub proof fn record_is_accepted(
   if record is :named(name, held) {
     body = child(world.nodes, 0, 0)
     record_matches(world, held, body, spelled(name), definitions[0].shape)
-    wrapper_adds_up(world, 0, value_of(world.nodes, body, held))
 
     // This is the value that the claim says exists.
     prove changed.accepts(holder(0, [value_of(world.nodes, body, held)]))
@@ -64,12 +63,6 @@ pub proof fn changed_record_is_accepted(
   }
 
   lowered = changed.layout.nestings
-  prove every at, nesting in lowered { levels_in(nesting, record) <= nesting.max_levels } by {
-    prove nesting == nestings[at] or any change in proposal.nesting_changes {
-      nesting == Nesting { types: change.types, max_levels: change.to }
-    }
-  }
-
   record_is_accepted(definitions, lowered, schema, proposal.changes, changed, model, record)
 }
 
