@@ -22,9 +22,9 @@ fn main() {
 ```
 ```
 Post.tags has no maximum count
-Post.tags: no limit -> 10
-Post.tags[]: 20 -> 10
-Post.title: 80 -> 62
+Post.tags: no limit -> 10 (its saving is unbounded)
+Post.tags[]: 20 -> 10 (saves 600)
+Post.title: 80 -> 62 (saves 108)
 size in bytes: 1,023
 depth: 2
   Post.tags[]: 620 (x10)
@@ -67,26 +67,70 @@ model.escaping.escapes['<'] = 6
 - `causes`: if the size is unbounded, every path that's responsible, with a route to it from the root.
 
 ## Proposals
-`propose(schema, model, budget, needs)` returns the changed limits, and a schema that has them. It cuts the largest limits first, down to a common level, and stops each at its need, or if it has none, at one character, byte, item or entry. So state a need for anything that mustn't shrink, such as an id. A need for a map's count also keeps its keys long enough for that many to differ. It fails with a `Refusal` if the minimums don't fit, if a need is more than the schema allows or names no limit, or if a recursion needs a nesting limit.
+`propose(schema, model, budget, needs, policy)` returns the changed limits, and a schema that has them. It cuts the largest limits first, down to a common level, and stops each at its need, or if it has none, at one character, byte, item or entry. So state a need for anything that mustn't shrink, such as an id. A need for a map's count also keeps its keys long enough for that many to differ. It fails with a `Refusal` if the minimums don't fit, if a need is more than the schema allows or names no limit, or if a recursion needs a nesting limit.
+
+Each change has a `saving`, which is how much the bound would grow if that change alone were undone. It's `:overflow` or `:unbounded` if the bound would then be.
+
+## Policies
+A policy gets you limits that you can publish. Its three parts work alone or together.
+
+```stet
+import local/recordsize { Policy, Schema, need, need_levels, round_steps }
+import local/recordsize/costs
+import local/recordsize/shapes { define, field, list, named, nesting, record, text }
+
+fn main() {
+  comment = record([field("body", text(100)), field("replies", list(named("Comment"), 10))])
+  schema = Schema.new([define("Comment", comment)], [nesting(["Comment"], 8)])
+  needs = [need("Comment.body", 100), need("Comment.replies", 5)]
+  policy = Policy { steps: round_steps(), allowance: 200, nestings: [need_levels(["Comment"], 2)] }
+
+  proposal = recordsize.propose(schema, costs.json(), 50_000, needs, policy)
+  for change in proposal.changes { Console.print("{change}") }
+  for change in proposal.nesting_changes { Console.print("{change}") }
+}
+```
+```
+Comment.replies: 10 -> 5 (saves 49,995)
+nesting [Comment]: 8 -> 3 (saves 60,996,100)
+```
+- **`steps`** are the values that you're willing to publish: your own list, in any order, or `round_steps()` for 1, 2, 5, 10, 20, 50 and so on. Each changed length or count is a step, or else exactly its minimum. One that was missing stops at the highest step within the budget, unless its minimum is higher.
+- **`allowance`** is a number of bytes, for keeping limits that aren't worth cutting. The lengths and counts that would be lowered are taken by saving, smallest first. Each keeps its old value if its saving is within what's left of the allowance, and the minimums still fit. The rest are proposed afresh, within the same budget.
+- **`nestings`** are the nesting limits that may be lowered, each named by all of its types, with the fewest levels that you need. They're cut like the other limits, but take no notice of steps. **Their changes are in `nesting_changes`, so make those too.** `proposal.schema` has both kinds.
+
+Steps and an allowance never cause a refusal. A nesting limit is refused if there's none with exactly those types (`:unknown_nesting`), if you need more levels than it has (`:levels_above_limit`), or if the fewest levels would leave no valid record (`:no_record_left`) or none that can use a path with a need above 0 (`:path_out_of_reach`). So state a need for a list of replies, or one level may leave it with nothing to hold.
 
 ## Time and memory
 Analysis is about linear in the schema's size times its levels of nesting: a million fields, or a million levels, take about two seconds and up to 1 GB. Each cause has its whole route, so a chain of thousands of unbounded types takes more.
 
 Have types share a nesting limit where you can. Those that hold each other multiply their separate limits, and every limit adds to the cost of every field: 2,000 types take 1.4 GB with a limit each, and 13 MB if they share one. If the nestings come from someone else, limit how many there are, and pass `max_states` to `Schema.new`, which then fails instead of running on.
 
-A proposal is about quadratic. For a record, 1,000 fields take a quarter of a second, and 5,000 take seven seconds. If they're spread over a variant's cases, it takes about five times as long.
+A proposal is about quadratic. For a record, 1,000 fields take 0.4 seconds, and 5,000 take eleven, of which a third goes on the savings. If they're spread over a variant's cases, it can take several times as long.
+
+The policy above takes a tenth of a millisecond. On a large schema:
+
+| Part | What it costs | Example |
+|-|-|-|
+| Round steps | About nothing | 1,000 fields still take 0.4 s |
+| Few steps, or an empty list | Up to three times as long | 0.9 s |
+| An allowance | About twice as long, since it proposes again | 0.8 s |
+| One nesting limit | The schema is unrolled again for each number of levels that's tried | 100,000 levels take 2.7 s in place of 0.3 s, and a million take 39 s |
+| Many nesting limits | About cubic in their number | 50 take 0.1 s, and 200 take 7 s |
 
 ## What's proved
 These hold for any cost model, whenever the call returns.
 
 Two rules are proved from the shapes that you write to the answer that you get, in proved.stet. core/records.stet defines a valid record and its size, in exact arithmetic.
 - No valid record is larger or deeper than a number that `analyze` reports. So overflow can't make a bound look small.
-- If you make a proposal's changes to your definitions, every valid record fits the budget.
+- If you make a proposal's changes to your definitions and nesting limits, every valid record fits the budget.
 
 The rest are about any `Schema`, including one from `with_limit` or a proposal. They use a second definition of a valid record, in core/values.stet. It's proved to allow every record that the first does, but not that it allows no others, which the rule on causes relies on.
 - The bound holds for those too, and so does the budget for a proposal's own schema. If `report.fits(budget)`, no valid record is over that budget.
-- No proposed limit is below a stated minimum, or looser than it was. A map keeps enough possible keys for its minimum. Nothing that has no stated need is cut so far that it has to be empty. The list of changes has exactly the limits that differ.
-- You get a proposal exactly when each need is within its own limit (and a map's possible keys), and the bound fits the budget with every limit at its minimum. The budget is only blamed if that bound doesn't fit. This is about the bound: how close that is to a real record is only tested.
+- No proposed limit, nesting included, is below a stated minimum, or looser than it was. A map keeps enough possible keys for its minimum. No length or count that has no stated need is cut so far that it has to be empty. A nesting limit only changes if the policy names it. The two lists of changes have exactly the limits that differ.
+- With steps, every changed length or count is a step or its minimum.
+- If the policy names no nesting limit, you get a proposal exactly when each need is within its own limit (and a map's possible keys), and the bound fits the budget with every limit at its minimum. If it names some, each also has to exist and have the levels that you need, and they count at their fewest levels. Whether those leave a valid record, and one that can use each needed path, is only tested.
+- The budget is only blamed if the bound doesn't fit with every limit at its minimum. How close the bound is to a real record is only tested.
+- Steps and an allowance never turn a proposal into a refusal.
 - If a text, bytes or a list is a cause, a valid record can make it as long as you like. If a map is, it has no count limit, more than 2^63 - 1 possible keys, and an entry in some valid record. If a recursion is, some valid record follows it. That it can repeat without end is only tested.
 - `limits` lists each limit and nothing else. `with_limit` sets one limit at that path and changes nothing else, and only returns none if there isn't one.
 
@@ -94,7 +138,8 @@ The rest are about any `Schema`, including one from `with_limit` or a proposal. 
 If one of these were false, the call would panic.
 - A size is unbounded exactly when it comes with a cause.
 - The search for the places that a nesting limit can apply to has missed none.
-- The limits that a proposal leaves out of its search don't stop the minimums from fitting.
+- The limits that a proposal leaves out of its search, including those that it spares, don't stop the minimums from fitting.
+- If a nesting limit's fewest levels leave a valid record, so do more. A saving is never negative.
 
 ## What's only tested
 Most of these are compared with slow models, on random schemas.
@@ -104,6 +149,7 @@ Most of these are compared with slow models, on random schemas.
 - A map really has as many possible keys as are counted. It's only proved that it has no more.
 - No responsible path is missing from the causes, each is named once, and each route is one that a valid record can take.
 - Each share of the ranking has the bytes and the occurrences of its path in the largest record, in order.
-- A refusal is of the right kind, and has the right path or size. No proposed limit could be raised on its own, except that a missing one stops at the budget. A schema that fits is left alone.
+- A refusal is of the right kind, and has the right path, types or size. No proposed limit could be raised on its own, to its next step or its old value, except that a missing one stops at the budget, or the highest step within it. A schema that fits is left alone.
+- Each saving is right, the right limits are spared, and the largest are cut first, with ties as NOTES.md says.
 - No two limits share a path, and `Schema.new` only says that there's no valid record if there's none.
 - The work grows no faster than is said above, on wide variants, deep recursions and types that hold each other.

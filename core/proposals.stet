@@ -148,7 +148,7 @@ pub fn propose(
   implied = key_needs(schema, needs)
   steps = Steps.of(policy)
 
-  // Unless its items are free, nothing that's longer than the budget can fit it.
+  // A missing limit stops within the budget, since nothing longer fits unless its items are free.
   ranges = ranges_for(schema, steps.round_down(budget), needs, implied)
   var search = Search { schema, shallowest, model, budget, steps, ranges }
   var proposal = search.proposal()

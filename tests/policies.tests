@@ -188,6 +188,15 @@ test "a nesting limit takes no notice of steps" {
   ]
 }
 
+test "all three parts work together, as in README.md" {
+  expect thread_with(Policy { ..lowering(["Comment"], 2), steps: round_steps(), allowance: 200 })
+    == [
+      "nesting [Comment]: 8 -> 3 (saves 60,996,100)",
+      "Comment.replies: 10 -> 5 (saves 49,995)",
+      "19,368 bytes",
+    ]
+}
+
 test "a nesting limit is never spared, and gives way for a count that is" {
   expect thread_with(Policy { ..lowering(["Comment"], 2), allowance: Int.max_value() })
     == ["nesting [Comment]: 8 -> 2 (saves 6,943,326,390)", "6,873 bytes"]
