@@ -1,7 +1,7 @@
 # Notes
 
 ## Open questions
-None.
+- **What should happen if the limits that my number of changes chooses can't fit the budget, even at their minimums?** The ticket doesn't say. Keeping to the number would break rule 4, and a refusal would break rule 6. So the number gives way, and I get a proposal that can have more changes than I wanted. For example, the ticket's Post with at most 0 changes still gets a limit on `Post.tags`. Would you rather have a refusal that says how many it takes? That would be an exception to rule 6.
 
 ## Rules that must always hold
 1. No valid record is larger or deeper than the bound that I was given.
@@ -11,7 +11,8 @@ None.
 5. No proposed limit, nesting included, is below a minimum that I stated, or looser than the one that I had.
 6. I'm only told that my budget can't be met if my minimums don't fit it. That's judged by the bound, with the nesting limits that I let be lowered at their fewest levels.
 7. With steps, every changed length or count is a step or its minimum.
-8. Steps and sparing never turn a proposal into a refusal.
+8. Steps, sparing and a number of changes never turn a proposal into a refusal.
+9. A proposal that has no more changes to lengths and counts than my number is the same as with no number. So is a refusal, whatever my number.
 
 ## Other rules
 - A bound can be too high in three cases. A map's keys are all counted at their largest, though they have to differ. A text's limit in bytes is all charged at its costliest character's rate, rounded up. JSON's backspace and form feed are counted as six bytes.
@@ -36,6 +37,8 @@ None.
 - No changed limit could go up on its own, to its next step or its old value, and still fit, except that a missing one stops as above. With an empty list of steps, a length or count is unchanged or at its minimum.
 - Sparing goes through the changes to lengths and counts that had a limit, by saving and then by path. It spares each whose saving is within what's left of the allowance, if the minimums still fit with it and those already spared at their old values. The rest are then proposed afresh.
 - Sparing isn't a need. A map's count that's spared doesn't keep its keys long.
+- If a proposal has more changes to lengths and counts than my number, that many are chosen by saving: unbounded, then overflowing, then largest first, and at a tie by path. They're proposed afresh with the nesting limits that the policy names, and the allowance isn't used again. Every other length and count stays as it was.
+- If the chosen limits don't fit at their minimums, with the named nesting limits at their fewest levels, the next in the ranking is chosen too, until they do. No other choice is tried, even if it would keep to my number.
 - A nesting limit only changes if the policy names exactly its types, in any order. It takes no notice of steps, and is never spared. If it's named twice, the larger minimum applies.
 - If a schema has several nesting limits with the same types, a policy names the tightest, or the first of equals.
 - Fewer levels may leave a path with no need above 0 unable to hold anything. They may also put an unlimited recursion out of reach, and then it isn't refused.
