@@ -72,7 +72,8 @@ pub fn round_steps() -> List<Whole> { policies.round_steps() }
 
 // Tightens length and count limits until every valid record fits a budget of bytes. The largest
 // limits are cut first. One that has no stated need may be cut to one character, byte or item. A
-// policy can keep them to steps, spare those that save little, and let nesting limits be cut too.
+// policy can keep them to steps, spare those that save little, let nesting limits be cut too, and
+// ask for fewer changes.
 pub fn propose(
   schema: Schema,
   model: CostModel,

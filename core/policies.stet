@@ -11,6 +11,9 @@ pub data Policy {
   allowance: Whole = 0,
   // The nesting limits that may be lowered.
   nestings: List<NestingNeed> = [],
+  // The most lengths and counts to change. Those that save most are chosen. If they can't fit the
+  // budget, more are chosen until they do, so a proposal can have more changes than this.
+  max_changes: Whole? = none,
 }
 
 // The fewest levels that a nesting limit may have. It's named by all of its types, in any order.

@@ -153,6 +153,10 @@ pub fn propose(
   var search = Search { schema, shallowest, model, budget, steps, ranges }
   var proposal = search.proposal()
   if search.spare(proposal.changes, policy.allowance) { proposal = search.proposal() }
+  if policy.max_changes is some(most) and proposal.changes.size > most {
+    search.choose(proposal.changes, most)
+    proposal = search.proposal()
+  }
 
   prove every need in needs { meets(proposal.schema, need) } by {
     need_is_met(schema, proposal.schema, needs + implied, need)
@@ -406,8 +410,7 @@ fn Search.spare(edit self, changes: [Change], allowance: Whole) -> Bool {
     if saving > left { break }
     if change.from is none { continue }
 
-    at = @schema.layout.nodes.find_where(node => node.has_limit_at(change.path))
-      else panic("a change has the path of a limit")
+    at = @node_of(change)
     if not @fits(@lowest_draft().schema.with_limit_at(at, change.from)) { continue }
 
     @ranges[at] = none
@@ -416,6 +419,31 @@ fn Search.spare(edit self, changes: [Change], allowance: Whole) -> Bool {
   }
 
   has_spared
+}
+
+// Takes every length and count out of the search, except the `most` whose changes save most. If the
+// budget is out of their reach, it keeps the next in the ranking too, until it isn't.
+fn Search.choose(edit self, changes: [Change], most: Whole) {
+  proved require @is_ready()
+  claim identical(self, Search { ..old self, ranges: @ranges }) and @is_ready()
+  claim every at, range in @ranges { range is none or range == (old @ranges)[at] }
+
+  // The changes are in order of path, and the sort is stable.
+  var ranked = copy changes
+  ranked.sort_with((a, b) => a.saving.rank() > b.saving.rank())
+
+  ranges = replace(edit @ranges, List.filled(@ranges.size, none))
+  for chosen, change in ranked {
+    if chosen >= most and @fits(@lowest_draft().schema) { break }
+
+    at = @node_of(change)
+    @ranges[at] = ranges[at]
+  }
+}
+
+fn Search.node_of(self, change: Change) -> Size {
+  @schema.layout.nodes.find_where(node => node.has_limit_at(change.path))
+    else panic("a change has the path of a limit")
 }
 
 fn Search.lowest_draft(self) -> Draft {
