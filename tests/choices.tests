@@ -172,6 +172,41 @@ fn Question.spared_minimums(self) -> List<Setting> {
   minimums
 }
 
+// The minimums, but with each length or count that isn't one of these at its old value.
+fn Question.minimums_of(self, chosen: [Change]) -> List<Setting> {
+  @minimums().map(setting => match setting.target {
+    :path(path) if not chosen.any(change => change.path == path) => {
+      Setting { ..setting, now: setting.was }
+    }
+    else => setting
+  })
+}
+
+fn ranks_before(a: Change, b: Change) -> Bool {
+  match (a.saving, b.saving) {
+    _ if a.saving == b.saving => a.path < b.path
+    (:unbounded, _) | (:overflow, :at_most(_)) => true
+    (:at_most(first), :at_most(second)) => first > second
+    else => false
+  }
+}
+
+fn Question.answer(self) -> List<Setting> {
+  usual = @raised(@spared_minimums())
+  changes = @changes(usual)
+  var count = @policy.max_changes else return usual
+  if changes.size <= count { return usual }
+
+  loop {
+    top = changes.filter(change => changes.count(other => ranks_before(other, change)) < count)
+    minimums = @minimums_of(top)
+    if @size(minimums).is_within(@budget) { return @raised(minimums) }
+
+    expect count < changes.size
+    count += 1
+  }
+}
+
 fn Question.changes(self, settings: [Setting]) -> List<Change> {
   var changes = List<Change>()
   for at, setting in settings {
@@ -255,7 +290,7 @@ fn Question.check(self) {
   }
 
   expect expected is none
-  settings = @raised(@spared_minimums())
+  settings = @answer()
   expect proposal.changes == @changes(settings)
   expect proposal.nesting_changes == @nesting_changes(settings)
   expect recordsize.analyze(proposal.schema, @model).size == @size(settings)
@@ -272,5 +307,35 @@ test "so does one for types that hold each other" (seed: u64) {
   var rng = random.new(seed)
   for _ in 0..10 {
     draw_question(edit rng, samples.draw_nested(u64(rng.below(1 << 32)))).check()
+  }
+}
+
+// Puts a sample's record beside some more limits, so that there are several changes to choose from.
+fn widened(edit rng: random.Rng, take sample: Sample) -> Sample {
+  var fields = List.filled_by(2 + rng.below(3), at => {
+    length: Size? = if rng.below(8) == 0 { none } else { 10 << rng.below(4) }
+    shape = if rng.below(3) == 0 {
+      shapes.list(shapes.text(length), 6)
+    } else {
+      shapes.text(length)
+    }
+
+    shapes.field("f{at}", shape)
+  })
+
+  fields.push(shapes.field("drawn", sample.definitions[0].shape))
+  rng.shuffle(edit fields)
+  sample.definitions[0].shape = shapes.record(fields)
+  sample
+}
+
+test "so does one with a number of changes" (seed: u64) {
+  set_time_limit(120s)
+  var rng = random.new(seed)
+  for sample in samples.draw(seed, 3) + [samples.draw_nested(seed)] {
+    var question = draw_question(edit rng, widened(edit rng, sample))
+    question.budget += 100
+    question.policy.max_changes = rng.below(5)
+    question.check()
   }
 }

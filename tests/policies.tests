@@ -353,6 +353,24 @@ test "what was spared stays spared, and isn't counted" {
     == ["T.c: 300 -> 30 (saves 1,620)", "T.d: 400 -> 30 (saves 2,220)", "2,189 bytes"]
 }
 
+test "the allowance isn't used a second time, though it would cover a chosen limit" {
+  // Each would save 60 at first, so only T.a is spared.
+  five = texts([("a", 100), ("b", 100), ("c", 100), ("d", 100), ("e", 100)])
+  expect proposed(five, 2736, [], at_most(3, Policy { allowance: 119 })) == [
+    "T.b: 100 -> 84 (saves 96)",
+    "T.d: 100 -> 83 (saves 102)",
+    "T.e: 100 -> 83 (saves 102)",
+    "2,736 bytes",
+  ]
+}
+
+test "a limit that wasn't changed at first isn't cut to make up for the others" {
+  uneven = texts([("a", 100), ("b", 100), ("c", 50)])
+  expect proposed(uneven, 1042, [])
+    == ["T.a: 100 -> 60 (saves 240)", "T.b: 100 -> 60 (saves 240)", "1,042 bytes"]
+  expect proposed(uneven, 1042, [], at_most(1)) == ["T.a: 100 -> 20 (saves 480)", "1,042 bytes"]
+}
+
 test "a nesting limit isn't counted, and is proposed afresh with the chosen limits" {
   (needs, shallower) = ([need("Comment.replies", 5)], lowering(["Comment"], 2))
   usual = proposed(thread(), 20_000, needs, shallower)
