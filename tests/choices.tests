@@ -339,3 +339,29 @@ test "so does one with a number of changes" (seed: u64) {
     question.check()
   }
 }
+
+// This one doesn't use the model.
+test "a number keeps a refusal or a proposal that meets it, and changes no new path" (seed: u64) {
+  set_time_limit(120s)
+  var rng = random.new(seed)
+  for drawn in samples.draw(seed, 3) + [samples.draw_nested(seed)] {
+    Question { sample, model, budget, needs, policy } =
+      draw_question(edit rng, widened(edit rng, drawn))
+    schema = sample.schema()
+    usual = recordsize.propose(schema, model, budget, needs, policy) catch expected {
+      numbered = Policy { ..policy, max_changes: rng.below(4) }
+      _ = recordsize.propose(schema, model, budget, needs, numbered) catch refusal {
+        expect refusal == expected
+        continue
+      }
+
+      panic("a number took a refusal away")
+    }
+
+    for max_changes in 0..=usual.changes.size + 1 {
+      proposal = recordsize.propose(schema, model, budget, needs, Policy { ..policy, max_changes })
+      if usual.changes.size <= max_changes { expect proposal == usual }
+      expect proposal.changes.all(change => usual.changes.any(other => other.path == change.path))
+    }
+  }
+}

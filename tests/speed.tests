@@ -67,3 +67,13 @@ test "a deep nesting limit is quick to lower" {
   proposal = recordsize.propose(chain, costs.cbor(), 3000, [], policy)
   expect proposal.nesting_changes.map(change => change.to) == [3000]
 }
+
+test "a proposal is quick when its number of changes is far too few" {
+  fields = List.filled_by(400, at => field("f{at.zero_pad(3)}", bytes(23)))
+  schema = Schema.new([define("T", record(fields))])
+
+  // The record has 11,603 bytes, and each field can give up 22.
+  proposal =
+    recordsize.propose(schema, costs.cbor(), 11_603 - 300 * 22, [], Policy { max_changes: 0 })
+  expect proposal.changes.size == 300
+}
