@@ -53,7 +53,8 @@ pub proof fn no_record_is_over_budget_after_the_changes(
   }
 }
 
-// Whether there's a proposal doesn't depend on a policy's steps or its allowance.
+// Whether there's a proposal doesn't depend on a policy's steps, its allowance or its number of
+// changes.
 pub proof fn steps_and_sparing_never_cause_a_refusal(
   schema: Schema,
   model: CostModel,

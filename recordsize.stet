@@ -122,7 +122,7 @@ pub fn propose(
         and proposals.minimums_fit(schema, model, budget, needs))
   }
 
-  // If nesting limits are named, their fewest levels count too. Steps and sparing never do.
+  // If nesting limits are named, their fewest levels count too. No other part of a policy does.
   claim succeeds
     == ((every stated in needs { proposals.meets(schema, stated) })
       and nestings.at_fewest_levels(schema, policy.nestings) returns shallowest
