@@ -72,7 +72,7 @@ model.escaping.escapes['<'] = 6
 Each change has a `saving`, which is how much the bound would grow if that change alone were undone. It's `:overflow` or `:unbounded` if the bound would then be.
 
 ## Policies
-A policy gets you limits that you can publish. Its three parts work alone or together.
+A policy gets you limits that you can publish. Its four parts work alone or together.
 
 ```stet
 import local/recordsize { Policy, Schema, need, need_levels, round_steps }
@@ -97,8 +97,24 @@ nesting [Comment]: 8 -> 3 (saves 60,996,100)
 - **`steps`** are the values that you're willing to publish: your own list, in any order, or `round_steps()` for 1, 2, 5, 10, 20, 50 and so on. Each changed length or count is a step, or else exactly its minimum. One that was missing stops at the highest step within the budget, unless its minimum is higher.
 - **`allowance`** is a number of bytes, for keeping limits that aren't worth cutting. The lengths and counts that would be lowered are taken by saving, smallest first. Each keeps its old value if its saving is within what's left of the allowance, and the minimums still fit. The rest are proposed afresh, within the same budget.
 - **`nestings`** are the nesting limits that may be lowered, each named by all of its types, with the fewest levels that you need. They're cut like the other limits, but take no notice of steps. **Their changes are in `nesting_changes`, so make those too.** `proposal.schema` has both kinds.
+- **`max_changes`** is the most lengths and counts that you want to change, from 0 up. See below.
 
-Steps and an allowance never cause a refusal. A nesting limit is refused if there's none with exactly those types (`:unknown_nesting`), if you need more levels than it has (`:levels_above_limit`), or if the fewest levels would leave no valid record (`:no_record_left`) or none that can use a path with a need above 0 (`:path_out_of_reach`). So state a need for a list of replies, or one level may leave it with nothing to hold.
+Steps, an allowance and `max_changes` never cause a refusal. A nesting limit is refused if there's none with exactly those types (`:unknown_nesting`), if you need more levels than it has (`:levels_above_limit`), or if the fewest levels would leave no valid record (`:no_record_left`) or none that can use a path with a need above 0 (`:path_out_of_reach`). So state a need for a list of replies, or one level may leave it with nothing to hold.
+
+### Fewer changes
+The Post at the top gets three changes. To make fewer and deeper cuts:
+
+```stet
+policy = Policy { max_changes: 2 }
+proposal = recordsize.propose(schema, costs.json(), 1024, [need("Post.title", 60)], policy)
+```
+```
+Post.tags: no limit -> 9 (its saving is unbounded)
+Post.tags[]: 20 -> 9 (saves 594)
+```
+If the proposal that you'd get without the number has no more changes than that, it stands. Otherwise those that save most are chosen: unbounded first, then overflowing, and equal ones by path. They're proposed afresh, along with the nesting limits that the policy names, and every other length and count stays as it is. Adding a missing limit counts as a change, and lowering a nesting limit doesn't.
+
+**The budget comes before the number.** If the chosen limits can't fit it even at their minimums, the next in the ranking are chosen too, until they can. So check `proposal.changes.size`: with `max_changes: 0`, the Post still gets a limit on its tags.
 
 ## Time and memory
 Analysis is about linear in the schema's size times its levels of nesting: a million fields, or a million levels, take about two seconds and up to 1 GB. Each cause has its whole route, so a chain of thousands of unbounded types takes more.
@@ -107,13 +123,14 @@ Have types share a nesting limit where you can. Those that hold each other multi
 
 A proposal is about quadratic. For a record, 1,000 fields take 0.4 seconds, and 5,000 take eleven, of which a third goes on the savings. If they're spread over a variant's cases, it can take several times as long.
 
-The policy above takes a tenth of a millisecond. On a large schema:
+The Comment's policy above takes a tenth of a millisecond. On a large schema:
 
 | Part | What it costs | Example |
 |-|-|-|
 | Round steps | About nothing | 1,000 fields still take 0.4 s |
 | Few steps, or an empty list | Up to three times as long | 0.9 s |
 | An allowance | About twice as long, since it proposes again | 0.8 s |
+| `max_changes` | Nothing if the proposal already meets it. Otherwise it proposes again, which takes up to twice as long, or two and a half times if the number is far too few | 1,000 fields that all have to be cut hard take 0.9 s with no number, 1.9 s with 999, and 2.1 s with 0. With 0, 5,000 take 42 s in place of 19 s |
 | One nesting limit | The schema is unrolled again for each number of levels that's tried | 100,000 levels take 2.7 s in place of 0.3 s, and a million take 39 s |
 | Many nesting limits | About cubic in their number | 50 take 0.1 s, and 200 take 7 s |
 
@@ -130,7 +147,7 @@ The rest are about any `Schema`, including one from `with_limit` or a proposal. 
 - With steps, every changed length or count is a step or its minimum.
 - If the policy names no nesting limit, you get a proposal exactly when each need is within its own limit (and a map's possible keys), and the bound fits the budget with every limit at its minimum. If it names some, each also has to exist and have the levels that you need, and they count at their fewest levels. Whether those leave a valid record, and one that can use each needed path, is only tested.
 - The budget is only blamed if the bound doesn't fit with every limit at its minimum. How close the bound is to a real record is only tested.
-- Steps and an allowance never turn a proposal into a refusal.
+- Steps, an allowance and `max_changes` never turn a proposal into a refusal, or a refusal into a proposal. How many changes you get is only tested.
 - If a text, bytes or a list is a cause, a valid record can make it as long as you like. If a map is, it has no count limit, more than 2^63 - 1 possible keys, and an entry in some valid record. If a recursion is, some valid record follows it. That it can repeat without end is only tested.
 - `limits` lists each limit and nothing else. `with_limit` sets one limit at that path and changes nothing else, and only returns none if there isn't one.
 
@@ -138,7 +155,7 @@ The rest are about any `Schema`, including one from `with_limit` or a proposal. 
 If one of these were false, the call would panic.
 - A size is unbounded exactly when it comes with a cause.
 - The search for the places that a nesting limit can apply to has missed none.
-- The limits that a proposal leaves out of its search, including those that it spares, don't stop the minimums from fitting.
+- The limits that a proposal leaves out of its search, including those that it spares or doesn't choose, don't stop the minimums from fitting.
 - If a nesting limit's fewest levels leave a valid record, so do more. A saving is never negative.
 
 ## What's only tested
@@ -151,5 +168,6 @@ Most of these are compared with slow models, on random schemas.
 - Each share of the ranking has the bytes and the occurrences of its path in the largest record, in order.
 - A refusal is of the right kind, and has the right path, types or size. No proposed limit could be raised on its own, to its next step or its old value, except that a missing one stops at the budget, or the highest step within it. A schema that fits is left alone.
 - Each saving is right, the right limits are spared, and the largest are cut first, with ties as NOTES.md says.
+- With `max_changes`, the right limits are chosen, and there are only more changes than that if the chosen ones can't fit. A refusal, or a proposal that already meets the number, is the same as without it.
 - No two limits share a path, and `Schema.new` only says that there's no valid record if there's none.
 - The work grows no faster than is said above, on wide variants, deep recursions and types that hold each other.
