@@ -128,9 +128,9 @@ The Comment's policy above takes a tenth of a millisecond. On a large schema:
 | Part | What it costs | Example |
 |-|-|-|
 | Round steps | About nothing | 1,000 fields still take 0.4 s |
-| Few steps, or an empty list | Up to three times as long | 0.9 s |
+| Few steps, or an empty list | Several times as long, and more if the limits are far apart | 0.9 s, or 3.6 s if the limits are 1,000 apart |
 | An allowance | About twice as long, since it proposes again | 0.8 s |
-| `max_changes` | Nothing if the proposal already meets it. Otherwise it proposes again, which takes up to twice as long, or two and a half times if the number is far too few | 1,000 fields that all have to be cut hard take 0.9 s with no number, 1.9 s with 999, and 2.1 s with 0. With 0, 5,000 take 42 s in place of 19 s |
+| `max_changes` | Nothing if the proposal already meets it. Otherwise it proposes again, which usually takes about twice as long, or two and a half times if the number is far too few. A wide variant can take six times as long | 1,000 fields that all have to be cut hard take 0.9 s with no number, 1.9 s with 999, and 2.1 s with 0. With 0, 5,000 take 42 s in place of 19 s. A variant of 1,000 cases took 28 s in place of 4.6 s |
 | One nesting limit | The schema is unrolled again for each number of levels that's tried | 100,000 levels take 2.7 s in place of 0.3 s, and a million take 39 s |
 | Many nesting limits | About cubic in their number | 50 take 0.1 s, and 200 take 7 s |
 
