@@ -141,21 +141,39 @@ Two rules are proved from the shapes that you write to the answer that you get, 
 - No valid record is larger or deeper than a number that `analyze` reports. So overflow can't make a bound look small.
 - If you make a proposal's changes to your definitions and nesting limits, every valid record fits the budget.
 
-The rest are about any `Schema`, including one from `with_limit` or a proposal. They use a second definition of a valid record, in core/values.stet. It's proved to allow every record that the first does, but not that it allows no others, which the rule on causes relies on.
-- The bound holds for those too, and so does the budget for a proposal's own schema. If `report.fits(budget)`, no valid record is over that budget.
-- No proposed limit, nesting included, is below a stated minimum, or looser than it was. A map keeps enough possible keys for its minimum. No length or count that has no stated need is cut so far that it has to be empty. A nesting limit only changes if the policy names it. The two lists of changes have exactly the limits that differ.
-- With steps, every changed length or count is a step or its minimum.
-- If the policy names no nesting limit, you get a proposal exactly when each need is within its own limit (and a map's possible keys), and the bound fits the budget with every limit at its minimum. If it names some, each also has to exist and have the levels that you need, and they count at their fewest levels. Whether those leave a valid record, and one that can use each needed path, is only tested.
-- The budget is only blamed if the bound doesn't fit with every limit at its minimum. How close the bound is to a real record is only tested.
-- Steps, an allowance and `max_changes` never turn a proposal into a refusal, or a refusal into a proposal. How many changes you get is only tested.
-- If a text, bytes or a list is a cause, a valid record can make it as long as you like. If a map is, it has no count limit, more than 2^63 - 1 possible keys, and an entry in some valid record. If a recursion is, some valid record follows it. That it can repeat without end is only tested.
+The rest are about any `Schema`, including one from `with_limit` or a proposal.
+
+**Reports and limits**
+- No valid record is larger or deeper than its report says. If `report.fits(budget)`, none is over that budget.
+- If a text, bytes or a list is a cause, a valid record can make it as long as you like.
+- If a map is a cause, it has no count limit, more than 2^63 - 1 possible keys, and an entry in some valid record.
+- If a recursion is a cause, some valid record follows it. That it can repeat without end is only tested.
 - `limits` lists each limit and nothing else. `with_limit` sets one limit at that path and changes nothing else, and only returns none if there isn't one.
+
+**What a proposal has**
+- Every valid record of `proposal.schema` fits the budget, and the two lists of changes have exactly the limits that differ.
+- No limit, nesting included, is below a stated minimum, or looser than it was. A map keeps enough possible keys for its minimum.
+- A length or count with no stated need keeps room for one character, byte, item or entry. Fewer levels of nesting can still leave a list with nothing to hold.
+- A nesting limit only changes if the policy names it.
+- With steps, every changed length or count is a step or its minimum.
+
+**When you get one**
+- If the policy names no nesting limit, you get a proposal exactly when the schema allows each need, and the bound fits the budget with every limit at its minimum.
+- Each nesting limit that it names also has to exist, and have the levels that you need. Its minimum is then its fewest levels. The refusals for leaving no valid record, or a needed path out of reach, are only tested.
+- The budget is only blamed if the bound doesn't fit with every limit at its minimum.
+- Steps, an allowance and `max_changes` never turn a proposal into a refusal, or a refusal into a proposal.
+
+**What these proofs leave out**
+- That a bound is close to a real record, and that a proposal cuts no more than it has to, are only tested.
+- So is the number of changes, which [can be more than `max_changes`](#fewer-changes).
+- The rules on a map's possible keys use a count that's proved never to be too low. That it isn't too high is only tested.
+- These rules use a second definition of a valid record, in core/values.stet. It's proved to allow every record that the first does. The rules on causes also need it to allow no others, which isn't proved.
 
 ## What's checked on every call
 If one of these were false, the call would panic.
 - A size is unbounded exactly when it comes with a cause.
+- If your minimums fit the budget, they still fit once limits have been spared, or chosen for `max_changes`. So the proofs rule out a refusal there, but not a panic.
 - The search for the places that a nesting limit can apply to has missed none.
-- The limits that a proposal leaves out of its search, including those that it spares or doesn't choose, don't stop the minimums from fitting.
 - If a nesting limit's fewest levels leave a valid record, so do more. A saving is never negative.
 
 ## What's only tested
