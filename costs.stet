@@ -81,9 +81,14 @@ pub data Escaping {
   escapes: Map<Char, Whole> = Map(),
 }
 
-// Each group of raw bytes, even a partial one, is written as `encoded` bytes. Base64 is 3 and 4.
-pub data Expansion { raw: GroupSize = 1, encoded: Whole = 1 }
+// Each group of raw bytes, even a partial one, is written as `encoded` bytes, which aren't escaped.
+// The one exception is `base64_text()`.
+pub data Expansion { raw: GroupSize = 1, encoded: Whole = 1, is_base64_text: Bool = false }
 pub type GroupSize = Int where it >= 1
+
+// Standard base64 with padding, whose characters cost what the model's `escaping` says. If you
+// change either number, the expansion is your own, and escapes no longer touch it.
+pub fn base64_text() -> Expansion { Expansion { raw: 3, encoded: 4, is_base64_text: true } }
 
 // How a field or a case is identified. Positions start at 0, and `:position(fixed(0))` is free.
 pub type Naming = as_text | position(Width)
@@ -103,7 +108,7 @@ pub fn json() -> CostModel {
     text: quotes,
     escaping: Escaping { escapes: json_escapes() },
     bytes: quotes,
-    bytes_expansion: Expansion { raw: 3, encoded: 4 },
+    bytes_expansion: base64_text(),
     optional_tag: 0,
     list: brackets,
     map: brackets,

@@ -12,18 +12,18 @@ import ./proposals {
 }
 import ./schemas { Schema }
 import ./values {
-  Value, depth_of, frame_bytes, greatest, has_distinct_keys, integer_bytes, is_in, is_valid,
-  label_bytes, levels_of, own_bytes, own_level, size_of, text_bytes, units_in,
+  Value, depth_of, expanded_bytes, frame_bytes, greatest, has_distinct_keys, integer_bytes, is_in,
+  is_valid, label_bytes, levels_of, own_bytes, own_level, size_of, text_bytes, units_in,
 }
 
-// A record, or any value inside one. What a boolean, a float or bytes hold doesn't affect its cost.
+// A record, or any value inside one. What a boolean or a float holds doesn't affect its cost.
 pub spec type Record =
   | null
   | boolean
   | float
   | integer(Int)
   | text(List<Char>)
-  | bytes(count: Int)
+  | bytes(List<u8>)
   | optional(Record)
   | list(List<Record>)
   | map(List<Entry>)
@@ -73,8 +73,7 @@ pub spec fn has_shape(
     :text(characters) => shape is :text(rule, limit)
       and (every character in characters { is_in(rule.alphabet, character) })
       and is_within(characters.sum(character => units_in(rule, character)), limit, changes, path)
-    :bytes(count) =>
-      shape is :bytes(limit) and count >= 0 and is_within(count, limit, changes, path)
+    :bytes(raw) => shape is :bytes(limit) and is_within(raw.size, limit, changes, path)
     :optional(held) => shape is :optional(inner)
       and (held is :null or has_shape(definitions, changes, inner, path, held))
     :list(items) => shape is :list(inner, limit)
@@ -171,9 +170,9 @@ pub spec fn record_size(model: CostModel, record: Record) -> Int {
     :float => model.float
     :integer(number) => integer_bytes(model, number)
     :text(characters) => text_bytes(model, characters)
-    :bytes(count) => {
-      encoded = count.ceil_div(model.bytes_expansion.raw) * model.bytes_expansion.encoded
-      encoded + frame_bytes(model.bytes, count, encoded)
+    :bytes(raw) => {
+      encoded = expanded_bytes(model, raw)
+      encoded + frame_bytes(model.bytes, raw.size, encoded)
     }
     :optional(held) => model.optional_tag + record_size(model, held)
     :list(items) => {

@@ -8,12 +8,12 @@ import ./bounds { Whole }
 import ./outlines { Kind, Label, Node }
 
 // A value for one of a schema's nodes. Only an integer uses `number`, only a text `characters`, and
-// only bytes `byte_count`. A null, a boolean and a float each cost the same whatever they hold.
+// only bytes `bytes`. A null, a boolean and a float each cost the same whatever they hold.
 pub spec data Value {
   node: Int,
   number: Int,
   characters: List<Char>,
-  byte_count: Int,
+  bytes: List<u8>,
   parts: List<Value>,
 }
 
@@ -33,7 +33,6 @@ pub spec fn is_of_kind(kind: Kind, value: Value) -> Bool {
   match kind {
     :integer(low, high) => low <= value.number <= high
     :text(rule) => every character in value.characters { is_in(rule.alphabet, character) }
-    :bytes => value.byte_count >= 0
     else => true
   }
 }
@@ -64,7 +63,7 @@ pub spec fn is_within_limit(kind: Kind, limit: Whole?, value: Value) -> Bool {
 pub spec fn length_of(kind: Kind, value: Value) -> Int {
   match kind {
     :text(rule) => value.characters.sum(character => units_in(rule, character))
-    :bytes => value.byte_count
+    :bytes => value.bytes.size
     else => value.parts.size
   }
 }
@@ -142,8 +141,8 @@ pub spec fn own_bytes(model: CostModel, kind: Kind, value: Value, contents: Int)
     :integer(_, _) => integer_bytes(model, value.number)
     :text(_) => text_bytes(model, value.characters)
     :bytes => {
-      encoded = value.byte_count.ceil_div(model.bytes_expansion.raw) * model.bytes_expansion.encoded
-      encoded + frame_bytes(model.bytes, value.byte_count, encoded)
+      encoded = expanded_bytes(model, value.bytes)
+      encoded + frame_bytes(model.bytes, value.bytes.size, encoded)
     }
     :optional => model.optional_tag
     :list => frame_bytes(model.list, value.parts.size, contents)
@@ -188,6 +187,49 @@ pub spec fn character_bytes(escaping: Escaping, character: Char) -> Int {
     escaping.escapes[character]
   } else {
     escaping.by_utf8_size[character.utf8_size() - 1]
+  }
+}
+
+// What some raw bytes are written as, apart from their frame.
+pub spec fn expanded_bytes(model: CostModel, raw: [u8]) -> Int {
+  expansion = model.bytes_expansion
+  if expansion.is_base64_text and expansion.raw == 3 and expansion.encoded == 4 {
+    base64_bytes(model.escaping, raw, 4 * raw.size.ceil_div(3))
+  } else {
+    raw.size.ceil_div(expansion.raw) * expansion.encoded
+  }
+}
+
+// The size of the first `count` characters of some bytes' base64, once they're escaped.
+pub spec fn base64_bytes(escaping: Escaping, raw: [u8], count: Int) -> Int {
+  decreases count
+
+  if count <= 0 { return 0 }
+  base64_bytes(escaping, raw, count - 1)
+    + character_bytes(escaping, base64_character(raw, count - 1))
+}
+
+// As in RFC 4648, each character holds the next six bits, or is padding if there are none left.
+pub spec fn base64_character(raw: [u8], at: Int) -> Char {
+  if 6 * at >= 8 * raw.size { return '=' }
+
+  first = 6 * at / 8
+  pair = 256 * Int(raw.get(first) else 0) + Int(raw.get(first + 1) else 0)
+  base64_digit(match at % 4 {
+    0 => pair / 1024
+    1 => pair / 16 % 64
+    2 => pair / 64 % 64
+    else => pair / 256 % 64
+  })
+}
+
+pub spec fn base64_digit(bits: Int) -> Char {
+  match bits {
+    0..=25 => Char(u8(Int('A') + bits))
+    26..=51 => Char(u8(Int('a') + bits - 26))
+    52..=61 => Char(u8(Int('0') + bits - 52))
+    62 => '+'
+    else => '/'
   }
 }
 

@@ -1,7 +1,10 @@
 // Bytes that are written as base64 text, by an encoder that escapes some of its characters.
 
+import codec
+import random
 import recordsize { Bound, Schema }
-import ../costs { CostModel, Whole }
+import ../core/records { record_size }
+import ../costs { CostModel, Whole, base64_text }
 import ../shapes { bytes, define }
 
 fn escaping(take model: CostModel, character: Char, cost: Whole) -> CostModel {
@@ -44,4 +47,76 @@ test "escapes don't touch an expansion that the user has set" {
 
   model.bytes_expansion = costs.Expansion { raw: 3, encoded: 4 }
   expect bound(300, model) == :at_most(402)
+}
+
+// The rest really encodes some bytes, under escapes that are drawn at random.
+
+// Base64's own characters, those on each side of its ranges, and those of its form for URLs.
+const suspects = "AMZamz059+/=@[`\{:*,.<-_é"
+
+fn draw_model(seed: u64) -> CostModel {
+  var rng = random.new(seed)
+  var model = match rng.below(3) {
+    0 => costs.json()
+    1 => costs.ascii_json()
+    else => CostModel { ..costs.cbor(), bytes: costs.json().bytes, bytes_expansion: base64_text() }
+  }
+
+  if rng.below(4) == 0 { model.escaping.by_utf8_size[0] = rng.below(4) }
+  if rng.below(4) == 0 {
+    for code in 0..128 { model.escaping.escapes[Char(u8(code))] = rng.below(2) }
+  }
+
+  letters = suspects.char_list()
+  for _ in 0..rng.below(4) {
+    model.escaping.escapes[letters[rng.below(letters.size)]] = rng.below(9)
+  }
+
+  model
+}
+
+fn cost_of(model: CostModel, character: Char) -> Int {
+  model.escaping.escapes.get(character) else model.escaping.by_utf8_size[0]
+}
+
+fn encoded_size(model: CostModel, raw: [u8]) -> Int {
+  `""`.size + codec.base64(raw).char_list().sum(character => cost_of(model, character))
+}
+
+fn measure(seed: u64, raw: [u8]) -> Int {
+  tested claim result == record_size(draw_model(seed), :bytes(raw))
+
+  encoded_size(draw_model(seed), raw)
+}
+
+test "bytes are within their bound, and the claims know their size" (seed: u64, raw: List<u8>) {
+  expect not bound(raw.size, draw_model(seed)).is_within(measure(seed, raw) - 1)
+}
+
+// For each of base64's 64 characters, some bytes that are written as little else.
+fn uniform_bytes(length: Size) -> List<List<u8>> {
+  List.filled_by(64, bits => {
+    group = u32(bits * 0b000001_000001_000001_000001).be_bytes()
+    List.filled_by(length, at => group[1 + at % 3])
+  })
+}
+
+test "bytes that repeat any one character are within their bound" (seed: u64, length: u8) {
+  model = draw_model(seed)
+  for raw in uniform_bytes(length % 8) {
+    expect not bound(raw.size, model).is_within(encoded_size(model, raw) - 1)
+  }
+}
+
+test "a bound has base64's costliest character in every place" (seed: u64, length: u8) {
+  model = draw_model(seed)
+  digits = codec.base64(uniform_bytes(3).join([])).char_list()
+  costliest = digits.map(digit => cost_of(model, digit)).max() else panic("there are 64")
+
+  count = codec.base64(List.filled(length, u8(0))).size
+  places = List.filled_by(count, at => {
+    if at < count - 2 { costliest } else { max(costliest, cost_of(model, '=')) }
+  })
+
+  expect bound(length, model) == :at_most(`""`.size + places.sum())
 }

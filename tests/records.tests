@@ -16,7 +16,7 @@ spec fn as_record(value: Value) -> Record {
     :float(_) => :float
     :integer(number) => :integer(number)
     :text(text) => :text(text.chars.remaining())
-    :bytes(bytes) => :bytes(bytes.size)
+    :bytes(bytes) => :bytes(bytes)
     :optional(inner) => :optional(as_record(inner))
     :list(items) => :list(items.map(item => as_record(item)))
     :map(entries) =>

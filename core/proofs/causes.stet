@@ -58,7 +58,7 @@ spec fn can_finish(schema: Schema, state: Int, steps: Int) -> Bool {
 spec fn holding(schema: Schema, state: Int, parts: [Value]) -> Value {
   node = if 0 <= state < schema.layout.states.size { schema.layout.states[state].node } else { 0 }
   number = if schema.layout.nodes[node].kind is :integer(low, _) { low } else { 0 }
-  Value { node, number, characters: [], byte_count: 0, parts }
+  Value { node, number, characters: [], bytes: [], parts }
 }
 
 spec fn smallest(schema: Schema, state: Int, steps: Int) -> Value {
@@ -242,7 +242,7 @@ proof fn string_grows(schema: Schema, state: Int, short: Value, length: Int) {
 
   kind = kind_of(schema.layout.nodes, short)
   letter = if kind is :text(rule) { a_letter_of(rule.alphabet) } else { 'a' }
-  long = Value { ..short, characters: copies(letter, length), byte_count: length }
+  long = Value { ..short, characters: copies(letter, length), bytes: copies(u8(0), length) }
   prove length_of(kind, long) >= length
   prove belongs(schema, state, long)
   prove is_in_a_record(schema, long)

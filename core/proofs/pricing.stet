@@ -15,7 +15,7 @@ pub proof fn own_size_covers(
   if kind is :integer(low, high) { integer_is_covered(model, low, high, value.number) }
   if kind is :text(rule) { text_is_covered(model, rule, count, value.characters) }
   if kind is :bytes {
-    expansion_covers(model.bytes_expansion, count, value.byte_count)
+    expansion_covers(model.bytes_expansion, count, value.bytes.size)
   }
 
   if kind is :payload_case(label) {

@@ -89,7 +89,7 @@ spec fn World.is_sound(self) -> Bool {
 }
 
 spec fn holder(node: Int, parts: [Value]) -> Value {
-  Value { node, number: 0, characters: [], byte_count: 0, parts }
+  Value { node, number: 0, characters: [], bytes: [], parts }
 }
 
 spec fn child(nodes: [Node], at: Int, position: Int) -> Int {
@@ -109,7 +109,7 @@ spec fn value_of(nodes: [Node], at: Int, record: Record) -> Value {
     :null | :boolean | :float => holder(at, [])
     :integer(number) => Value { ..holder(at, []), number }
     :text(characters) => Value { ..holder(at, []), characters }
-    :bytes(byte_count) => Value { ..holder(at, []), byte_count }
+    :bytes(bytes) => Value { ..holder(at, []), bytes }
     :optional(held) =>
       holder(at, [value_of(nodes, if held is :null { child(nodes, at, 1) } else { first }, held)])
     :list(items) => holder(at, items.map(item => value_of(nodes, first, item)))
