@@ -2,9 +2,10 @@
 
 ## Open questions
 - **What should happen if the limits that my number of changes chooses can't fit the budget, even at their minimums?** The ticket doesn't say. Keeping to the number would break rule 4, and a refusal would break rule 6. So the number gives way, and I get a proposal that can have more changes than I wanted. For example, the ticket's Post with at most 0 changes still gets a limit on `Post.tags`. Would you rather have a refusal that says how many it takes? That would be an exception to rule 6.
+- **Should escapes apply to a map's integer keys?** JSON writes them as text, but they're counted as digits and quotes, whatever the model's escapes are. If an encoder escaped `-` or a digit there, a record could be larger than its bound, unless `integer_key_quotes` allowed for it. They're left alone, since every answer that the ticket on base64 didn't name had to stay the same.
 
 ## Rules that must always hold
-1. No valid record is larger or deeper than the bound that I was given.
+1. No valid record is larger or deeper than the bound that I was given, when my encoder escapes only what my model says, in base64 too.
 2. A size that's too big to count is never shown as a small one.
 3. If my record is unbounded, I'm told a path that's really responsible.
 4. With all of the proposed changes made, nesting included, every valid record fits my budget.
@@ -15,8 +16,9 @@
 9. A proposal that has no more changes to lengths and counts than my number is the same as with no number. So is a refusal, whatever my number.
 
 ## Other rules
-- A bound can be too high in three cases. A map's keys are all counted at their largest, though they have to differ. A text's limit in bytes is all charged at its costliest character's rate, rounded up. JSON's backspace and form feed are counted as six bytes.
+- A bound can be too high in four cases. A map's keys are all counted at their largest, though they have to differ. A text's limit in bytes is all charged at its costliest character's rate, rounded up. JSON's backspace and form feed are counted as six bytes. Base64 text is all charged at its costliest character, even in the last group, where only some can occur.
 - So a budget that every real record meets can be refused. In JSON, `map(integer(0, 1000), integer(0, 9))` has a bound of 9,010 bytes, and its largest record has 7,900.
+- If I change either number of `base64_text()`, as with `model.bytes_expansion.encoded = 8` in JSON, I've set the expansion myself, and escapes don't touch it.
 - A map with no count limit is unbounded if it has more than 2^63 - 1 possible keys, as with `integer()` or `text(20)`. With fewer, its size is a number or an overflow.
 - `max_states` caps states, and not memory. Each state keeps a count for every nesting limit, so 100,000 states take 1.6 GB if there are 1,000 limits.
 - Each record, list, map and case with a payload is one level of depth. A lone scalar has depth 0.

@@ -59,6 +59,14 @@ A path starts at the definition that declares it: `Post.tags` is the list, `Post
 var model = costs.json()
 model.escaping.escapes['<'] = 6
 ```
+Both JSON models write bytes as base64 text, so escapes apply to it too. Every character is counted at the cost of the costliest of `A-Z`, `a-z`, `0-9`, `+` and `/`, and the last two at the cost of `=` if that's more. To say that a model of your own uses base64 text:
+
+```stet
+var model = costs.cbor()
+model.bytes_expansion = costs.base64_text()
+model.escaping.escapes['/'] = 2
+```
+Escapes don't touch raw bytes, or an `Expansion` whose numbers you set yourself, even `Expansion { raw: 3, encoded: 4 }`. Nor do they touch a map's integer keys, so if your encoder escapes digits or `-` there, add that to `integer_key_quotes`.
 
 ## Reports
 `analyze(schema, model)` returns:
@@ -138,7 +146,7 @@ The Comment's policy above takes a tenth of a millisecond. On a large schema:
 These hold for any cost model, whenever the call returns.
 
 Two rules are proved from the shapes that you write to the answer that you get, in proved.stet. core/records.stet defines a valid record and its size, in exact arithmetic.
-- No valid record is larger or deeper than a number that `analyze` reports. So overflow can't make a bound look small.
+- No valid record is larger or deeper than a number that `analyze` reports. So overflow can't make a bound look small. That holds whatever its bytes are, with each character of base64 text at its escaped size.
 - If you make a proposal's changes to your definitions and nesting limits, every valid record fits the budget.
 
 The rest are about any `Schema`, including one from `with_limit` or a proposal.
@@ -178,7 +186,7 @@ If one of these were false, the call would panic.
 
 ## What's only tested
 Most of these are compared with slow models, on random schemas.
-- What the proofs call a valid record, and its size, are what you'd mean by them. That's tried on real records of up to 400 bytes.
+- What the proofs call a valid record, and its size, are what you'd mean by them. That's tried on real records of up to 400 bytes, and on real base64 under random escapes.
 - The four cost models match their formats, including records, variants and maps of up to 65,536 members. The tests encode JSON's strings and floats with Stet's library, and the rest with encoders of their own.
 - The bound is reached by a real encoded record, once each map's keys are counted at their largest. So it isn't needlessly high. NOTES.md has the other exceptions.
 - A map really has as many possible keys as are counted. It's only proved that it has no more.

@@ -2,13 +2,13 @@
 
 part proofs/pricing
 
-import ../costs { CostModel, Escaping, Expansion, Frame, Naming, Step, Width }
+import ../costs { CostModel, Escaping, Expansion, Frame, Naming, Step, Width, base64_text }
 import ../shapes { Alphabet, Integer, TextRule }
 import ./bounds { Bound, Whole }
 import ./outlines { Kind, Label }
 import ./values {
-  Value, character_bytes, frame_bytes, integer_bytes, is_in, is_of_kind, label_bytes, length_of,
-  own_bytes, text_bytes, units_in, width_of,
+  Value, base64_bytes, character_bytes, expanded_bytes, frame_bytes, integer_bytes, is_in,
+  is_of_kind, label_bytes, length_of, own_bytes, text_bytes, units_in, width_of,
 }
 
 // The bytes that a value adds to those of its parts. `count` limits its characters, bytes or parts,
@@ -20,7 +20,7 @@ pub fn own_size(model: CostModel, kind: Kind, count: Bound, contents: Bound) -> 
     :float => :at_most(model.float)
     :integer(low, high) => :at_most(widest_integer(model, low, high))
     :text(rule) => framed(model.text, count, count.times(:at_most(text_rate(model.escaping, rule))))
-    :bytes => framed(model.bytes, count, expanded(model.bytes_expansion, count))
+    :bytes => framed(model.bytes, count, encoded_bytes(model, count))
     :optional => :at_most(model.optional_tag)
     :list => framing(model.list, count, contents)
     :map => framing(model.map, count, contents)
@@ -75,6 +75,43 @@ fn framing(frame: Frame, count: Bound, contents: Bound) -> Bound {
 
 fn framed(frame: Frame, count: Bound, contents: Bound) -> Bound {
   contents.plus(framing(frame, count, contents))
+}
+
+fn encoded_bytes(model: CostModel, length: Bound) -> Bound {
+  unescaped = expanded(model.bytes_expansion, length)
+  if model.bytes_expansion != base64_text() or length is :at_most(0) { return unescaped }
+
+  // Only the last two characters can be padding.
+  rate = base64_rate(model.escaping)
+  padding_extra = Bound.at_most(max(character_cost(model.escaping, '=') - rate, 0))
+  unescaped.times(:at_most(rate)).plus(padding_extra).plus(padding_extra)
+}
+
+// The cost of the costliest of base64's 64 digits. It's needed each time that bytes are measured,
+// and going through the escapes is quicker than looking up every digit.
+fn base64_rate(escaping: Escaping) -> Whole {
+  claim every digit: Char {
+    if is_base64_digit(digit) { character_bytes(escaping, digit) <= result }
+  }
+
+  var rate: Whole = 0
+  for character, cost in escaping.escapes {
+    // Most escapes are for control codes, which come before every digit.
+    if character < '+' { continue }
+    if is_base64_digit(character) { rate = max(rate, cost) }
+  }
+
+  for code in u8('+')..=u8('z') {
+    if is_base64_digit(Char(code)) and not escaping.escapes.has(Char(code)) {
+      return max(rate, escaping.by_utf8_size[0])
+    }
+  }
+
+  rate
+}
+
+fn is_base64_digit(character: Char) -> Bool {
+  character is 'A'..='Z' | 'a'..='z' | '0'..='9' | '+' | '/'
 }
 
 fn expanded(expansion: Expansion, length: Bound) -> Bound {

@@ -14,9 +14,7 @@ pub proof fn own_size_covers(
 
   if kind is :integer(low, high) { integer_is_covered(model, low, high, value.number) }
   if kind is :text(rule) { text_is_covered(model, rule, count, value.characters) }
-  if kind is :bytes {
-    expansion_covers(model.bytes_expansion, count, value.bytes.size)
-  }
+  if kind is :bytes { bytes_are_covered(model, count, value.bytes) }
 
   if kind is :payload_case(label) {
     key = label_size(model, model.case_name, label).plus(:at_most(model.key_separator))
@@ -33,6 +31,32 @@ proof fn integer_is_covered(model: CostModel, low: Integer, high: Integer, numbe
 proof fn framing_covers(frame: Frame, count: Bound, contents: Bound, items: Int, size: Int) {
   require count.covers(items), contents.covers(size)
   claim framing(frame, count, contents).covers(frame_bytes(frame, items, size))
+}
+
+proof fn bytes_are_covered(model: CostModel, count: Bound, raw: [u8]) {
+  require count.covers(raw.size)
+  claim encoded_bytes(model, count).covers(expanded_bytes(model, raw))
+
+  expansion_covers(model.bytes_expansion, count, raw.size)
+  base64_is_covered(model.escaping, base64_rate(model.escaping), raw, 4 * raw.size.ceil_div(3))
+}
+
+// Each character is a digit, except that the last two may be padding.
+proof fn base64_is_covered(escaping: Escaping, rate: Int, raw: [u8], count: Int) {
+  spec total = 4 * raw.size.ceil_div(3)
+
+  require 0 <= count <= total,
+    every digit: Char {
+      if is_base64_digit(digit) { character_bytes(escaping, digit) <= rate }
+    }
+
+  decreases count
+
+  claim base64_bytes(escaping, raw, count)
+    <= count * rate
+      + max(count - max(total - 2, 0), 0) * max(character_bytes(escaping, '=') - rate, 0)
+
+  if count > 0 { base64_is_covered(escaping, rate, raw, count - 1) }
 }
 
 proof fn expansion_covers(expansion: Expansion, bound: Bound, length: Int) {
