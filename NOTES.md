@@ -6,7 +6,7 @@
 
 ## Rules that must always hold
 1. No valid record is larger or deeper than the bound that I was given, when my encoder escapes only what my model says, in base64 too.
-2. A size that's too big to count is never shown as a small one.
+2. A size or a share that's too big to count is never shown as a small one.
 3. If my record is unbounded, I'm told a path that's really responsible.
 4. With all of the proposed changes made, nesting included, every valid record fits my budget.
 5. No proposed limit, nesting included, is below a minimum that I stated, or looser than the one that I had.

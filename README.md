@@ -71,7 +71,7 @@ Escapes don't touch raw bytes, or an `Expansion` whose numbers you set yourself,
 ## Reports
 `analyze(schema, model)` returns:
 - `size` and `depth`. Each is `:at_most(n)`, `:overflow` (finite, but more than 2^63 - 1) or `:unbounded`. `report.fits(budget)` is only true for the first kind.
-- `ranking`: each path's bytes in the largest record, and how often it occurs there, largest first.
+- `ranking`: each path's bytes in the largest record, and how often it occurs there, largest first. Shares that overflow come first, in order of path. Even then it's the record that's really largest, since cases are compared exactly. **That stops at 10^100 bytes:** if the record has a variant with several cases above that, the ranking is empty.
 - `causes`: if the size is unbounded, every path that's responsible, with a route to it from the root.
 
 ## Proposals
@@ -125,7 +125,7 @@ If the proposal that you'd get without the number has no more changes than that,
 **The budget comes before the number.** If the chosen limits can't fit it even at their minimums, the next in the ranking are chosen too, until they can. So check `proposal.changes.size`: with `max_changes: 0`, the Post still gets a limit on its tags.
 
 ## Time and memory
-Analysis is about linear in the schema's size times its levels of nesting: a million fields, or a million levels, take about two seconds and up to 1 GB. Each cause has its whole route, so a chain of thousands of unbounded types takes more.
+Analysis is about linear in the schema's size times its levels of nesting: a million fields, or a million levels, take about two seconds and up to 1 GB. If the size overflows, it can take twice as long. Each cause has its whole route, so a chain of thousands of unbounded types takes more.
 
 Have types share a nesting limit where you can. Those that hold each other multiply their separate limits, and every limit adds to the cost of every field: 2,000 types take 1.4 GB with a limit each, and 13 MB if they share one. If the nestings come from someone else, limit how many there are, and pass `max_states` to `Schema.new`, which then fails instead of running on.
 
@@ -191,7 +191,7 @@ Most of these are compared with slow models, on random schemas.
 - The bound is reached by a real encoded record, once each map's keys are counted at their largest. So it isn't needlessly high. NOTES.md has the other exceptions.
 - A map really has as many possible keys as are counted. It's only proved that it has no more.
 - No responsible path is missing from the causes, each is named once, and each route is one that a valid record can take.
-- Each share of the ranking has the bytes and the occurrences of its path in the largest record, in order.
+- Each share of the ranking has the bytes and the occurrences of its path in the largest record, in order. For records that overflow, that's tried in JSON, against a model in big integers.
 - A refusal is of the right kind, and has the right path, types or size. No proposed limit could be raised on its own, to its next step or its old value, except that a missing one stops at the budget, or the highest step within it. A schema that fits is left alone.
 - Each saving is right, the right limits are spared, and the largest are cut first, with ties as NOTES.md says.
 - With `max_changes`, the right limits are chosen, and there are only more changes than that if the chosen ones can't fit. A refusal, or a proposal that already meets the number, is the same as without it.

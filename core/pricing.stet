@@ -4,6 +4,7 @@ part proofs/pricing
 
 import ../costs { CostModel, Escaping, Expansion, Frame, Naming, Step, Width, base64_text }
 import ../shapes { Alphabet, Integer, TextRule }
+import ./amounts { Amount, Wide }
 import ./bounds { Bound, Whole }
 import ./outlines { Kind, Label }
 import ./values {
@@ -13,29 +14,29 @@ import ./values {
 
 // The bytes that a value adds to those of its parts. `count` limits its characters, bytes or parts,
 // and `contents` limits the total size of its parts.
-pub fn own_size(model: CostModel, kind: Kind, count: Bound, contents: Bound) -> Bound {
+pub fn own_size<A: Amount>(model: CostModel, kind: Kind, count: Bound, contents: A) -> A {
   match kind {
-    :null => :at_most(model.null)
-    :boolean => :at_most(model.boolean)
-    :float => :at_most(model.float)
-    :integer(low, high) => :at_most(widest_integer(model, low, high))
-    :text(rule) => framed(model.text, count, count.times(:at_most(text_rate(model.escaping, rule))))
-    :bytes => framed(model.bytes, count, encoded_bytes(model, count))
-    :optional => :at_most(model.optional_tag)
+    :null => A.of(model.null)
+    :boolean => A.of(model.boolean)
+    :float => A.of(model.float)
+    :integer(low, high) => A.of(widest_integer(model, low, high))
+    :text(rule) => framed(model.text, count, A.of(text_rate(model.escaping, rule)).repeated(count))
+    :bytes => framed(model.bytes, count, encoded_bytes<A>(model, count))
+    :optional => A.of(model.optional_tag)
     :list => framing(model.list, count, contents)
     :map => framing(model.map, count, contents)
     :entry(has_text_key) => {
       quotes = if has_text_key { 0 } else { model.integer_key_quotes }
-      Bound.at_most(model.key_separator).plus(:at_most(quotes))
+      A.of(model.key_separator).plus(A.of(quotes))
     }
     :record => framing(model.record, count, contents)
-    :field(label) => label_size(model, model.field_name, label).plus(:at_most(model.key_separator))
-    :bare_case(label) => label_size(model, model.case_name, label)
+    :field(label) => label_size<A>(model, model.field_name, label).plus(A.of(model.key_separator))
+    :bare_case(label) => label_size<A>(model, model.case_name, label)
     :payload_case(label) => {
-      key = label_size(model, model.case_name, label).plus(:at_most(model.key_separator))
+      key = label_size<A>(model, model.case_name, label).plus(A.of(model.key_separator))
       key.plus(framing(model.variant, :at_most(1), key.plus(contents)))
     }
-    :variant | :reference(_) | :definition(_) => :at_most(0)
+    :variant | :reference(_) | :definition(_) => A.of(0)
   }
 }
 
@@ -50,9 +51,7 @@ fn width_at(width: Width, number: u64) -> Whole {
   widest
 }
 
-fn widest_prefix(width: Width, length: Bound) -> Whole {
-  width_at(width, if length is :at_most(n) { u64(n) } else { u64.max_value() })
-}
+fn widest_prefix(width: Width, length: any Amount) -> Whole { width_at(width, length.as_length()) }
 
 fn widest_integer(model: CostModel, low: Integer, high: Integer) -> Whole {
   below_zero = if low < 0 { width_at(model.negative_integer, u64(-low)) } else { 0 }
@@ -61,30 +60,33 @@ fn widest_integer(model: CostModel, low: Integer, high: Integer) -> Whole {
 }
 
 // What a frame adds to its contents.
-fn framing(frame: Frame, count: Bound, contents: Bound) -> Bound {
+fn framing<A: Amount>(frame: Frame, count: Bound, contents: A) -> A {
   gaps: Bound = if count is :at_most(n) { :at_most(max(n - 1, 0)) } else { count }
-  separators = gaps.times(:at_most(frame.separator))
+  separators = A.of(frame.separator).repeated(gaps)
   prefix: Whole = match frame.prefix {
     :no_prefix => 0
     :item_count(width) => widest_prefix(width, count)
     :byte_count(width) => widest_prefix(width, contents.plus(separators))
   }
 
-  separators.plus(:at_most(frame.delimiters)).plus(:at_most(prefix))
+  separators.plus(A.of(frame.delimiters)).plus(A.of(prefix))
 }
 
-fn framed(frame: Frame, count: Bound, contents: Bound) -> Bound {
+fn framed<A: Amount>(frame: Frame, count: Bound, contents: A) -> A {
   contents.plus(framing(frame, count, contents))
 }
 
-fn encoded_bytes(model: CostModel, length: Bound) -> Bound {
-  unescaped = expanded(model.bytes_expansion, length)
-  if model.bytes_expansion != base64_text() or length is :at_most(0) { return unescaped }
+fn encoded_bytes<A: Amount>(model: CostModel, length: Bound) -> A {
+  expansion = model.bytes_expansion
+  groups: Bound = if length is :at_most(n) { :at_most(n.ceil_div(expansion.raw)) } else { length }
+  if expansion != base64_text() or length is :at_most(0) {
+    return A.of(expansion.encoded).repeated(groups)
+  }
 
   // Only the last two characters can be padding.
-  rate = base64_rate(model.escaping)
-  padding_extra = Bound.at_most(max(character_cost(model.escaping, '=') - rate, 0))
-  unescaped.times(:at_most(rate)).plus(padding_extra).plus(padding_extra)
+  rate = i128(base64_rate(model.escaping))
+  padding_extra = max(character_cost(model.escaping, '=') - rate, 0)
+  A.of(4 * rate).repeated(groups).plus(A.of(2 * padding_extra))
 }
 
 // The cost of the costliest of base64's 64 digits. It's needed each time that bytes are measured,
@@ -114,36 +116,25 @@ fn is_base64_digit(character: Char) -> Bool {
   character is 'A'..='Z' | 'a'..='z' | '0'..='9' | '+' | '/'
 }
 
-fn expanded(expansion: Expansion, length: Bound) -> Bound {
-  groups: Bound = if length is :at_most(n) { :at_most(n.ceil_div(expansion.raw)) } else { length }
-  groups.times(:at_most(expansion.encoded))
-}
-
 fn character_cost(escaping: Escaping, character: Char) -> Whole {
   claim result == character_bytes(escaping, character)
 
   escaping.escapes.get(character) else escaping.by_utf8_size[character.utf8_size() - 1]
 }
 
-fn label_size(model: CostModel, naming: Naming, label: Label) -> Bound {
-  claim result.covers(label_bytes(model, naming, label))
-
-  if naming is :position(width) { return :at_most(width_at(width, u64(label.position))) }
+fn label_size<A: Amount>(model: CostModel, naming: Naming, label: Label) -> A {
+  if naming is :position(width) { return A.of(width_at(width, u64(label.position))) }
 
   characters = label.name.char_list()
-  var escaped: Bound = :at_most(0)
-  for character in characters {
-    escaped = escaped.plus(:at_most(character_cost(model.escaping, character)))
-  }
+  framed(model.text, :at_most(characters.size), A.of(escaped_size(model.escaping, characters)))
+}
 
-  proof framing_covers(
-    model.text,
-    :at_most(characters.size),
-    escaped,
-    characters.size,
-    characters.sum(character => character_bytes(model.escaping, character)),
-  )
-  framed(model.text, :at_most(characters.size), escaped)
+fn escaped_size(escaping: Escaping, characters: [Char]) -> Wide {
+  claim result == characters.sum(character => character_bytes(escaping, character))
+
+  var size: Wide = 0
+  for character in characters { size += character_cost(escaping, character) }
+  size
 }
 
 // The most encoded bytes that one unit of a text's length can take, rounded up.

@@ -1,4 +1,4 @@
-import ../costs { decimal, fixed, stepped, varint }
+import ../costs { decimal, fixed, json, stepped, varint }
 import ../shapes { Unit }
 
 test "a decimal width is the number's printed length" (number: u64) {
@@ -26,22 +26,22 @@ test "steps may come in any order, and a width never shrinks" {
 test "a prefix counts items or bytes, and bytes include the separators" {
   by_items = Frame { delimiters: 2, separator: 1, prefix: :item_count(varint()) }
   by_bytes = Frame { ..by_items, prefix: :byte_count(varint()) }
-  expect framing(by_items, :at_most(0), :at_most(0)) == :at_most(3)
-  expect framing(by_items, :at_most(3), :at_most(126)) == :at_most(5)
-  expect framing(by_bytes, :at_most(3), :at_most(125)) == :at_most(5)
-  expect framing(by_bytes, :at_most(3), :at_most(126)) == :at_most(6)
+  expect framing<Bound>(by_items, :at_most(0), :at_most(0)) == :at_most(3)
+  expect framing<Bound>(by_items, :at_most(3), :at_most(126)) == :at_most(5)
+  expect framing<Bound>(by_bytes, :at_most(3), :at_most(125)) == :at_most(5)
+  expect framing<Bound>(by_bytes, :at_most(3), :at_most(126)) == :at_most(6)
 }
 
 test "a prefix in front of an overflow has its full width" {
-  expect framing(Frame { prefix: :byte_count(varint()) }, :at_most(1), :overflow) == :at_most(10)
-  expect framed(Frame { prefix: :byte_count(fixed(4)) }, :at_most(1), :overflow) == :overflow
+  expect framing<Bound>(Frame { prefix: :byte_count(varint()) }, :at_most(1), :overflow)
+    == :at_most(10)
+  expect framed<Bound>(Frame { prefix: :byte_count(fixed(4)) }, :at_most(1), :overflow) == :overflow
 }
 
 test "base64 pads its last group" {
-  base64 = Expansion { raw: 3, encoded: 4 }
-  expect expanded(base64, :at_most(3)) == :at_most(4)
-  expect expanded(base64, :at_most(4)) == :at_most(8)
-  expect expanded(base64, :at_most(Int.max_value())) == :overflow
+  expect encoded_bytes<Bound>(json(), :at_most(3)) == :at_most(4)
+  expect encoded_bytes<Bound>(json(), :at_most(4)) == :at_most(8)
+  expect encoded_bytes<Bound>(json(), :at_most(Int.max_value())) == :overflow
 }
 
 fn rate(unit: Unit, take alphabet: Alphabet) -> Whole {

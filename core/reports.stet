@@ -13,7 +13,8 @@ pub data Report {
   size: Bound,
   // Each record, list, map and case with a payload is one level.
   depth: Bound,
-  // Where the largest record's bytes go, largest share first. It's empty if the size is unbounded.
+  // Where the largest record's bytes go, largest share first. It's empty if the size is unbounded,
+  // or if that record has a variant with several cases above 10^100 bytes.
   ranking: List<Share>,
   // Every place that leaves the size unbounded, nearest to the root first.
   causes: List<Cause>,

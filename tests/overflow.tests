@@ -57,6 +57,33 @@ test "the fields that are most responsible are ranked" {
   ]
 }
 
+test "a case above 10^100 bytes is ranked, unless another is above that too" {
+  expect event(20, 1000).ranking == event(20, 20).ranking
+
+  vast = event(1000, 1000)
+  expect (vast.size, vast.ranking.size) == (:overflow, 0)
+}
+
+test "cases of up to exactly 10^100 bytes are told apart" {
+  // Only the bytes cost anything, and `rest` is 10^90 of them.
+  free = Frame {}
+  model = CostModel {
+    ..costs.cbor(),
+    bytes: free,
+    list: free,
+    variant: free,
+    case_name: :position(costs.fixed(0)),
+  }
+
+  var rest = bytes(1)
+  for _ in 0..9 { rest = list(rest, 10_000_000_000) }
+
+  (a, b, winner) = each((-1, 0, "T.b"), (0, 0, "T.a"), (0, 1, "T.b"))
+  cases = [case("a", list(rest, 10_000_000_000 + a)), case("b", list(rest, 10_000_000_000 + b))]
+  ranking = recordsize.analyze(Schema.new([define("T", variant(copy cases))]), model).ranking
+  expect ranking.size == 1 and ranking[0].path.starts_with(winner)
+}
+
 test "a prefix in front of an overflow is as wide as the real size needs" {
   // The items take 2^63 bytes, so they don't reach the last step.
   prefix = costs.stepped([(0, 1), (1 << 63, 5), ((1 << 63) + 1, 9)])

@@ -15,12 +15,24 @@ pub proof fn own_size_covers(
   if kind is :integer(low, high) { integer_is_covered(model, low, high, value.number) }
   if kind is :text(rule) { text_is_covered(model, rule, count, value.characters) }
   if kind is :bytes { bytes_are_covered(model, count, value.bytes) }
+  if kind is :field(label) { label_is_covered(model, model.field_name, label) }
+  if kind is :bare_case(label) | :payload_case(label) {
+    label_is_covered(model, model.case_name, label)
+  }
 
   if kind is :payload_case(label) {
-    key = label_size(model, model.case_name, label).plus(:at_most(model.key_separator))
+    key = label_size<Bound>(model, model.case_name, label).plus(:at_most(model.key_separator))
     key_size = label_bytes(model, model.case_name, label) + model.key_separator
     framing_covers(model.variant, :at_most(1), key.plus(contents), 1, key_size + parts_size)
   }
+}
+
+proof fn label_is_covered(model: CostModel, naming: Naming, label: Label) {
+  claim label_size<Bound>(model, naming, label).covers(label_bytes(model, naming, label))
+
+  characters = label.name.char_list()
+  escaped = escaped_size(model.escaping, characters)
+  framing_covers(model.text, :at_most(characters.size), Bound.of(escaped), characters.size, escaped)
 }
 
 proof fn integer_is_covered(model: CostModel, low: Integer, high: Integer, number: Int) {
@@ -35,9 +47,8 @@ proof fn framing_covers(frame: Frame, count: Bound, contents: Bound, items: Int,
 
 proof fn bytes_are_covered(model: CostModel, count: Bound, raw: [u8]) {
   require count.covers(raw.size)
-  claim encoded_bytes(model, count).covers(expanded_bytes(model, raw))
+  claim encoded_bytes<Bound>(model, count).covers(expanded_bytes(model, raw))
 
-  expansion_covers(model.bytes_expansion, count, raw.size)
   base64_is_covered(model.escaping, base64_rate(model.escaping), raw, 4 * raw.size.ceil_div(3))
 }
 
@@ -57,11 +68,6 @@ proof fn base64_is_covered(escaping: Escaping, rate: Int, raw: [u8], count: Int)
       + max(count - max(total - 2, 0), 0) * max(character_bytes(escaping, '=') - rate, 0)
 
   if count > 0 { base64_is_covered(escaping, rate, raw, count - 1) }
-}
-
-proof fn expansion_covers(expansion: Expansion, bound: Bound, length: Int) {
-  require length >= 0, bound.covers(length)
-  claim expanded(expansion, bound).covers(length.ceil_div(expansion.raw) * expansion.encoded)
 }
 
 proof fn text_is_covered(model: CostModel, rule: TextRule, count: Bound, characters: [Char]) {
