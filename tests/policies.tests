@@ -282,6 +282,39 @@ test "at a tie, nesting limits go up in the schema's order, and one that isn't n
     == ["nesting [B]: 5 -> 2 (saves 6)", "25 bytes"]
 }
 
+fn doc_with(budget: Whole, take nestings: List<NestingNeed>) -> List<Text> {
+  section = record([field("title", text(10)), field("parts", list(named("Section"), 5))])
+  types = [define("Doc", record([field("body", named("Section"))])), define("Section", section)]
+  schema = Schema.new(types, [nesting(["Section"], 4), nesting(["Doc", "Section"], 5)])
+  proposed(schema, budget, [need("Section.title", 10), need("Section.parts", 5)], Policy {
+    nestings,
+  })
+}
+
+fn sections(levels: Whole) -> NestingNeed { need_levels(["Section"], levels) }
+fn both_types(levels: Whole) -> NestingNeed { need_levels(["Doc", "Section"], levels) }
+
+test "one nesting limit can't take away the levels that are needed of another" {
+  budget = each(1000, 20_000, 1_000_000)
+  expect doc_with(budget, [sections(4), both_types(3)])
+    == ["nesting [Section] would lose needed levels with the other limits at their fewest"]
+  expect doc_with(budget, [sections(2), both_types(5)])
+    == ["nesting [Doc, Section] would lose needed levels with the other limits at their fewest"]
+}
+
+test "a needed path that's out of reach is refused before needed levels are" {
+  expect doc_with(1000, [sections(4), both_types(2)])
+    == ["Section.parts is needed, but could hold nothing at the fewest levels"]
+}
+
+test "nesting limits that overlap aren't refused if each keeps its levels" {
+  expect doc_with(1000, [sections(4), both_types(5)])
+    == ["with every limit at its minimum, a record can still take 13,081 bytes"]
+
+  nestings: List<NestingNeed> = each([sections(2), both_types(3)], [both_types(3)])
+  expect doc_with(1000, nestings) == ["nesting [Doc, Section]: 5 -> 3 (saves 12,570)", "511 bytes"]
+}
+
 // A number of changes
 
 fn at_most(max_changes: Whole, policy: Policy = Policy {}) -> Policy {
