@@ -71,6 +71,8 @@ pub type Refusal =
   | no_record_left(types: List<Text>)
   // The fewest levels would leave no valid record that can use this path, which has a need.
   | path_out_of_reach(path: Text)
+  // With the other named limits at their fewest, a record could use fewer of this one's levels.
+  | levels_out_of_reach(types: List<Text>)
   | unlimited_recursion(Cause)
   // It has the worst size with every limit at its minimum.
   | over_budget(Bound)
@@ -88,6 +90,9 @@ Refusal is Shown {
         "nesting {describe_types(types)} would leave no valid record at its fewest levels"
       }
       :path_out_of_reach(path) => "{path} is needed, but could hold nothing at the fewest levels"
+      :levels_out_of_reach(types) => {
+        "nesting {describe_types(types)} would lose needed levels with the other limits at their fewest"
+      }
       :unlimited_recursion(cause) => "{cause}, so the schema needs a nesting limit"
       :over_budget(size) => "with every limit at its minimum, a record can still take {size} bytes"
     }

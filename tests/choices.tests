@@ -94,6 +94,15 @@ fn Question.refusal(self) -> Refusal? {
     }
   }
 
+  for at, limit in @sample.nestings {
+    if not @policy.nestings.any(need => @named_by(need.types) == at) { continue }
+
+    alone = with_settings(@sample, [fewest[at]])
+    if shallowest.most_levels(limit) < alone.most_levels(limit) {
+      return :levels_out_of_reach(limit.types)
+    }
+  }
+
   expected_refusal(shallowest, @model, @budget, @needs)
 }
 
@@ -307,6 +316,60 @@ test "so does one for types that hold each other" (seed: u64) {
   var rng = random.new(seed)
   for _ in 0..10 {
     draw_question(edit rng, samples.draw_nested(u64(rng.below(1 << 32)))).check()
+  }
+}
+
+// Gives a sample some nesting limits that share types, and lets most of them be lowered.
+fn draw_overlapping(edit rng: random.Rng, take sample: Sample) -> Question {
+  all: List<Text> = ["A", "B", "C"]
+  sample.nestings = List.filled_by(1 + rng.below(3), _ => {
+    shapes.nesting(all.filter(_ => rng.below(2) == 0), 3 + rng.below(2))
+  })
+
+  sample.nestings.insert(rng.below(sample.nestings.size + 1), shapes.nesting(all, 5))
+  nestings = sample.nestings.filter_map(limit => {
+    if rng.below(5) > 0 { need_levels(limit.types, 1 + rng.below(limit.max_levels)) } else { none }
+  })
+
+  policy = Policy { steps: recordsize.round_steps(), nestings }
+  Question {
+    sample,
+    model: costs.json(),
+    budget: rng.below(64 << rng.below(10)),
+    needs: [],
+    policy,
+  }
+}
+
+test "so does one for nesting limits that overlap" (seed: u64) {
+  set_time_limit(120s)
+  var rng = random.new(seed)
+  for sample in samples.draw(seed, 3) + [samples.draw_nested(seed)] {
+    question = draw_overlapping(edit rng, sample)
+    if question.sample.has_value(shapes.named("A"), []) { question.check() }
+  }
+}
+
+// This one doesn't use the model's refusals.
+test "lowering one nesting limit never takes away levels that are needed of another" (seed: u64) {
+  var rng = random.new(seed)
+  for _ in 0..5 {
+    Question { sample, model, budget, needs, policy } =
+      draw_overlapping(edit rng, samples.draw_nested(u64(rng.below(1 << 32))))
+    proposal = recordsize.propose(sample.schema(), model, budget, needs, policy) catch _ {
+      continue
+    }
+
+    var lowered = copy sample
+    for change in proposal.nesting_changes {
+      lowered.nestings.push(shapes.nesting(change.types, change.to))
+    }
+
+    for need in policy.nestings {
+      needed = shapes.nesting(need.types, need.minimum)
+      alone = Sample { ..sample, nestings: sample.nestings + [needed] }
+      expect lowered.most_levels(needed) >= alone.most_levels(needed)
+    }
   }
 }
 

@@ -1,5 +1,6 @@
 // Small random schemas. With only three types, they often refer to each other.
 
+import graph
 import random
 import recordsize { Schema }
 import ../shapes { Alphabet, Definition, Field, Nesting, Shape, Unit, case, define, field, nesting }
@@ -141,6 +142,35 @@ pub fn Sample.has_value(self, shape: Shape, around: [Text]) -> Bool {
       and not @is_going_in_circles(around, name)
       and @has_value(@shape_of(name), around + [name])
     else => true
+  }
+}
+
+// The most of a nesting limit's levels that any valid record has.
+pub fn Sample.most_levels(self, limit: Nesting) -> Int {
+  // Each is the type of a value, and the limited types on the way to it, counting its own.
+  start = @step_into([], "A")
+  reached = graph.reachable([start], ((name, around)) => {
+    @types_in(@shape_of(name), around).map(inner => @step_into(around, inner))
+  })
+
+  reached.map(((_, around)) => around.count(outer => limit.types.has(outer))).max() else 0
+}
+
+fn Sample.step_into(self, around: [Text], name: Str) -> (Text, List<Text>) {
+  limited = (around + [name]).filter(outer => @nestings.any(limit => limit.types.has(outer)))
+  (name, limited.sorted())
+}
+
+// The outermost named types that a valid value of a shape can hold.
+fn Sample.types_in(self, shape: Shape, around: [Text]) -> List<Text> {
+  if not @has_value(shape, around) or limit_of(shape) == 0 { return [] }
+
+  match shape {
+    :named(name) => [name]
+    :optional(inner) | :list(inner, _) | :map(_, inner, _) => @types_in(inner, around)
+    :record(fields) => fields.flat_map(field => @types_in(field.shape, around))
+    :variant(cases) => cases.flat_map(case => @types_in(case.payload else Shape.null, around))
+    else => []
   }
 }
 
