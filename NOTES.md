@@ -14,6 +14,7 @@
 7. With steps, every changed length or count is a step or its minimum.
 8. Steps, sparing and a number of changes never turn a proposal into a refusal.
 9. A proposal that has no more changes to lengths and counts than my number is the same as with no number. So is a refusal, whatever my number.
+10. Lowering one nesting limit never takes away levels that I need of another.
 
 ## Other rules
 - A bound can be too high in four cases. A map's keys are all counted at their largest, though they have to differ. A text's limit in bytes is all charged at its costliest character's rate, rounded up. JSON's backspace and form feed are counted as six bytes. Base64 text is all charged at its costliest character, even in the last group, where only some can occur.
@@ -44,5 +45,6 @@
 - A nesting limit only changes if the policy names exactly its types, in any order. It takes no notice of steps, and is never spared. If it's named twice, the larger minimum applies.
 - If a schema has several nesting limits with the same types, a policy names the tightest, or the first of equals.
 - Fewer levels may leave a path with no need above 0 unable to hold anything. They may also put an unlimited recursion out of reach, and then it isn't refused.
-- Refusals come in this order: a need for a path, a nesting limit that's unknown or has too few levels, no valid record, a needed path that can't be used, and then recursion or the budget. Whether a path can be used is judged with the lengths and counts as they were.
+- A need for levels isn't refused if no record could use them anyway, as when a limit that the policy doesn't name stops it first.
+- Refusals come in this order: a need for a path, a nesting limit that's unknown or has too few levels, no valid record, a needed path that can't be used, needed levels that can't be, and then recursion or the budget. Whether a path or a level can be used is judged with the lengths and counts as they were.
 - If the fewest levels leave no valid record, the nesting limit that's named is the first that leaves none when they're lowered in the schema's order.

@@ -109,6 +109,8 @@ nesting [Comment]: 8 -> 3 (saves 60,996,100)
 
 Steps, an allowance and `max_changes` never cause a refusal. A nesting limit is refused if there's none with exactly those types (`:unknown_nesting`), if you need more levels than it has (`:levels_above_limit`), or if the fewest levels would leave no valid record (`:no_record_left`) or none that can use a path with a need above 0 (`:path_out_of_reach`). So state a need for a list of replies, or one level may leave it with nothing to hold.
 
+Limits that overlap can take each other's levels: with `[Doc, Section]` at 3, a Doc has only 2 levels of `[Section]`. So it's also refused, whatever the budget, if a record can use fewer of a named limit's levels with all of them at their fewest than with that one alone (`:levels_out_of_reach`). The refusal names the first such limit in the schema's order.
+
 ### Fewer changes
 The Post at the top gets three changes. To make fewer and deeper cuts:
 
@@ -167,7 +169,7 @@ The rest are about any `Schema`, including one from `with_limit` or a proposal.
 
 **When you get one**
 - If the policy names no nesting limit, you get a proposal exactly when the schema allows each need, and the bound fits the budget with every limit at its minimum.
-- Each nesting limit that it names also has to exist, and have the levels that you need. Its minimum is then its fewest levels. The refusals for leaving no valid record, or a needed path out of reach, are only tested.
+- Each nesting limit that it names also has to exist, and have the levels that you need. Its minimum is then its fewest levels. The refusals for leaving no valid record, or a needed path or needed levels out of reach, are only tested.
 - The budget is only blamed if the bound doesn't fit with every limit at its minimum.
 - Steps, an allowance and `max_changes` never turn a proposal into a refusal, or a refusal into a proposal.
 
@@ -193,6 +195,7 @@ Most of these are compared with slow models, on random schemas.
 - No responsible path is missing from the causes, each is named once, and each route is one that a valid record can take.
 - Each share of the ranking has the bytes and the occurrences of its path in the largest record, in order. For records that overflow, that's tried in JSON, against a model in big integers.
 - A refusal is of the right kind, and has the right path, types or size. No proposed limit could be raised on its own, to its next step or its old value, except that a missing one stops at the budget, or the highest step within it. A schema that fits is left alone.
+- Lowering one nesting limit never takes away levels that you need of another.
 - Each saving is right, the right limits are spared, and the largest are cut first, with ties as NOTES.md says.
 - With `max_changes`, the right limits are chosen, and there are only more changes than that if the chosen ones can't fit. A refusal, or a proposal that already meets the number, is the same as without it.
 - No two limits share a path, and `Schema.new` only says that there's no valid record if there's none.

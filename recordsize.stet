@@ -127,6 +127,7 @@ pub fn propose(
     == ((every stated in needs { proposals.meets(schema, stated) })
       and nestings.at_fewest_levels(schema, policy.nestings) returns shallowest
       and proposals.need_out_of_reach(schema, shallowest, needs) is none
+      and nestings.levels_out_of_reach(schema, shallowest, policy.nestings) is none
       and proposals.minimums_fit(shallowest, model, budget, needs))
 
   // The budget is only blamed if the minimums don't fit it.

@@ -54,6 +54,46 @@ pub fn at_fewest_levels(schema: Schema, needs: [NestingNeed]) -> Schema fails Re
   shallowest
 }
 
+// The types of the first named nesting limit whose levels a record can use more of when it alone is
+// at its fewest than when they all are.
+pub fn levels_out_of_reach(
+  schema: Schema,
+  shallowest: Schema,
+  needs: [NestingNeed],
+) -> List<Text>? {
+  claim if identical(shallowest, schema) { result is none }
+
+  if shallowest.max_levels() == schema.max_levels() { return none }
+
+  named = Set.of(needs.filter_map(need => find_named(schema.layout.nestings, need.types)))
+  usable = usable_levels(shallowest)
+  for at, fewest in shallowest.layout.nestings {
+    // Unrolling is slow, and a limit whose levels can all be used has lost none.
+    if not named.has(at) or usable[at] == fewest.max_levels { continue }
+
+    alone = (copy schema).with_levels_at(at, fewest.max_levels)
+      else panic("more than the fewest levels leave a valid record too")
+    if usable[at] < usable_levels(alone)[at] { return fewest.types }
+  }
+
+  none
+}
+
+// For each nesting limit, the most of its levels that a valid record can have.
+fn usable_levels(schema: Schema) -> List<Whole> {
+  var most = List.filled(schema.layout.nestings.size, Whole(0))
+
+  // allow(slow-guard): it only checks the one starting state.
+  for state in schema.live_graph().reachable([0]) {
+    if schema.layout.node_of(state).kind is not :definition(_) { continue }
+
+    in_use = schema.layout.levels_in(state) else panic("a live state is within every limit")
+    for at, levels in in_use { most[at] = max(most[at], levels) }
+  }
+
+  most
+}
+
 // The largest minimum for each nesting limit, or none if it isn't named.
 fn fewest_levels(nestings: [Nesting], needs: [NestingNeed]) -> List<Whole?> fails Refusal {
   claim succeeds == every need in needs { has_levels(nestings, need) }

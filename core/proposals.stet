@@ -12,7 +12,9 @@ import ../shapes { Alphabet, Nesting }
 import ./bounds { Bound, Whole }
 import ./causes { Cause, causes_in }
 import ./keys
-import ./nestings { at_fewest_levels, has_levels, is_no_deeper, only_lowers_named }
+import ./nestings {
+  at_fewest_levels, has_levels, is_no_deeper, levels_out_of_reach, only_lowers_named,
+}
 import ./outlines { Kind, Node, key_of }
 import ./policies { NestingNeed, Policy, Steps }
 import ./reports { report_on }
@@ -131,6 +133,7 @@ pub fn propose(
     == ((every need in needs { meets(schema, need) })
       and at_fewest_levels(schema, policy.nestings) returns shallowest
       and need_out_of_reach(schema, shallowest, needs) is none
+      and levels_out_of_reach(schema, shallowest, policy.nestings) is none
       and minimums_fit(shallowest, model, budget, needs))
   claim if policy.nestings.is_empty() {
     succeeds
@@ -146,6 +149,10 @@ pub fn propose(
   for need in needs { check_need(schema, need) }
   shallowest = at_fewest_levels(schema, policy.nestings)
   if need_out_of_reach(schema, shallowest, needs) is some(path) { fail :path_out_of_reach(path) }
+  if levels_out_of_reach(schema, shallowest, policy.nestings) is some(types) {
+    fail :levels_out_of_reach(types)
+  }
+
   if not minimums_fit(shallowest, model, budget, needs) {
     fail why_not(at_minimums(shallowest, needs), model)
   }

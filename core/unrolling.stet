@@ -166,6 +166,11 @@ pub fn Layout.children_of(self, state: Size) -> [Size] {
   if @links[state] is some(children) { children } else { [] }
 }
 
+// The levels in use inside a value of this state, of the limits whose types it is or can hold.
+pub fn Layout.levels_in(self, state: Size) -> List<Whole>? {
+  levels_inside(@nestings, @node_of(state), @states[state].levels)
+}
+
 fn is_counted(nesting: Nesting, node: Node) -> Bool {
   node.kind is :definition(name) and nesting.types.has(name)
 }
