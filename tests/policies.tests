@@ -1,10 +1,11 @@
-// Savings and policies, on cases that were worked out by hand. All of them are in JSON.
+// Savings and policies, on cases that were worked out by hand. They're in JSON unless they say
+// otherwise.
 
 import recordsize { Need, NestingNeed, Policy, Schema, need, need_levels, round_steps }
 import ../costs { Whole }
 import ../shapes {
-  boolean, define, field, integer, list, map, named, nesting, optional, record, text, variant, case,
-  Definition, Nesting,
+  boolean, bytes, define, field, integer, list, map, named, nesting, optional, record, text,
+  variant, case, Definition, Nesting,
 }
 
 // The changes as they're printed and then the bound, or else the refusal.
@@ -446,4 +447,18 @@ test "if the chosen limits can't fit the budget, the next in the ranking is chos
   expect proposed(triplets, 1227, [], number)
     == ["T.a: 100 -> 50 (saves 300)", "T.b: 100 -> 50 (saves 300)", "1,222 bytes"]
   expect proposed(triplets, 633, [], number) == proposed(triplets, 633, [])
+}
+
+test "if the last limit that's chosen isn't enough, another takes its place" {
+  cases = List.filled_by(20, at => case("e{at.zero_pad(2)}", bytes(10_500)))
+  message = record([field("header", bytes(10_000)), field("event", variant(cases))])
+  schema = Schema.new([define("T", message)])
+  proposal = recordsize.propose(schema, costs.cbor(), 16_000, [], at_most(1))
+  expect proposal.changes.map(change => "{change}") == ["T.header: 10,000 -> 5,475 (saves 4,525)"]
+  expect recordsize.analyze(proposal.schema, costs.cbor()).size == :at_most(16_000)
+}
+
+test "if none can take its place, the number gives way" {
+  expect proposed(texts([("c", 100), ("b", 100), ("a", 100)]), 700, [], at_most(1))
+    == ["T.a: 100 -> 6 (saves 564)", "T.b: 100 -> 7 (saves 558)", "700 bytes"]
 }
