@@ -206,9 +206,16 @@ fn Question.answer(self) -> List<Setting> {
   var count = @policy.max_changes else return usual
   if changes.size <= count { return usual }
 
+  ranked = changes.sorted_by(change => changes.count(other => ranks_before(other, change)))
+  if count >= 1 {
+    for last in ranked[count - 1..] {
+      minimums = @minimums_of(ranked[..count - 1] + [last])
+      if @size(minimums).is_within(@budget) { return @raised(minimums) }
+    }
+  }
+
   loop {
-    top = changes.filter(change => changes.count(other => ranks_before(other, change)) < count)
-    minimums = @minimums_of(top)
+    minimums = @minimums_of(ranked[..count])
     if @size(minimums).is_within(@budget) { return @raised(minimums) }
 
     expect count < changes.size
@@ -400,6 +407,45 @@ test "so does one with a number of changes" (seed: u64) {
     question.budget += 100
     question.policy.max_changes = rng.below(5)
     question.check()
+  }
+}
+
+// A record of texts and variants. One case can save most, and be no use while the others stay.
+fn draw_events(edit rng: random.Rng) -> Question {
+  fields = List.filled_by(2 + rng.below(3), at => {
+    cases = List.filled_by(1 + rng.below(3), position => {
+      shapes.case("c{position}", shapes.text(10 + rng.below(20), alphabet: :only("a")))
+    })
+
+    shapes.field("f{at}", shapes.variant(cases))
+  })
+
+  sample = Sample { definitions: [shapes.define("A", shapes.record(fields))], nestings: [] }
+  :at_most(size) =
+    recordsize.analyze(sample.schema(), costs.json()).size else panic("it has limits")
+  policy = Policy { allowance: rng.below(3), max_changes: rng.below(4) }
+  Question { sample, model: costs.json(), budget: size - rng.below(40), needs: [], policy }
+}
+
+test "so does one with a number of changes, among variants" (seed: u64) {
+  set_time_limit(120s)
+  var rng = random.new(seed)
+  draw_events(edit rng).check()
+}
+
+// This one doesn't use the model's choice.
+test "a number of 1 is kept if any one of the usual changes would do" (seed: u64) {
+  var rng = random.new(seed)
+  for _ in 0..5 {
+    question = draw_events(edit rng)
+    (schema, model, budget) = (question.sample.schema(), question.model, question.budget)
+    usual = recordsize.propose(schema, model, budget) catch :over_budget(_) { continue }
+    if usual.changes.any(
+      change => question.size(question.minimums_of([change])).is_within(budget)
+    ) {
+      expect recordsize.propose(schema, model, budget, [], Policy { max_changes: 1 }).changes.size
+        == 1
+    }
   }
 }
 
