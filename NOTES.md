@@ -1,7 +1,6 @@
 # Notes
 
 ## Open questions
-- **What should happen if the limits that my number of changes chooses can't fit the budget, even at their minimums?** The ticket doesn't say. Keeping to the number would break rule 4, and a refusal would break rule 6. So the number gives way, and I get a proposal that can have more changes than I wanted. For example, the ticket's Post with at most 0 changes still gets a limit on `Post.tags`. Would you rather have a refusal that says how many it takes? That would be an exception to rule 6.
 - **Should escapes apply to a map's integer keys?** JSON writes them as text, but they're counted as digits and quotes, whatever the model's escapes are. If an encoder escaped `-` or a digit there, a record could be larger than its bound, unless `integer_key_quotes` allowed for it. They're left alone, since every answer that the ticket on base64 didn't name had to stay the same.
 
 ## Rules that must always hold
@@ -21,7 +20,7 @@
 - So a budget that every real record meets can be refused. In JSON, `map(integer(0, 1000), integer(0, 9))` has a bound of 9,010 bytes, and its largest record has 7,900.
 - If I change either number of `base64_text()`, as with `model.bytes_expansion.encoded = 8` in JSON, I've set the expansion myself, and escapes don't touch it.
 - A map with no count limit is unbounded if it has more than 2^63 - 1 possible keys, as with `integer()` or `text(20)`. With fewer, its size is a number or an overflow.
-- `max_states` caps states, and not memory. Each state keeps a count for every nesting limit, so 100,000 states take 1.6 GB if there are 1,000 limits.
+- `max_states` has no default. It caps states, and not memory. Each state keeps a count for every nesting limit, so 100,000 states take 1.6 GB if there are 1,000 limits.
 - Each record, list, map and case with a payload is one level of depth. A lone scalar has depth 0.
 - A list, a text or a recursion with no limit is unbounded even if the cost model makes it free.
 - A missing limit that no valid record can reach is neither blamed nor changed. Nor is one added inside a list that a proposal empties, or to a map whose keys run out within the budget.
@@ -41,7 +40,8 @@
 - Sparing goes through the changes to lengths and counts that had a limit, by saving and then by path. It spares each whose saving is within what's left of the allowance, if the minimums still fit with it and those already spared at their old values. The rest are then proposed afresh.
 - Sparing isn't a need. A map's count that's spared doesn't keep its keys long.
 - If a proposal has more changes to lengths and counts than my number, that many are chosen by saving: unbounded, then overflowing, then largest first, and at a tie by path. They're proposed afresh with the nesting limits that the policy names, and the allowance isn't used again. Every other length and count stays as it was.
-- If the chosen limits don't fit at their minimums, with the named nesting limits at their fewest levels, the next in the ranking is chosen too, until they do. No other choice is tried, even if it would keep to my number.
+- A choice of limits fits if it does at their minimums, with the named nesting limits at their fewest levels. If no choice that's tried fits, my number gives way to the budget, with no refusal.
+- Cutting a map's keys may put its count out of reach, if that has no need. Nesting may go down to the fewest levels that I gave, to keep to my number.
 - A nesting limit only changes if the policy names exactly its types, in any order. It takes no notice of steps, and is never spared. If it's named twice, the larger minimum applies.
 - If a schema has several nesting limits with the same types, a policy names the tightest, or the first of equals.
 - Fewer levels may leave a path with no need above 0 unable to hold anything. They may also put an unlimited recursion out of reach, and then it isn't refused.

@@ -124,7 +124,9 @@ Post.tags[]: 20 -> 9 (saves 594)
 ```
 If the proposal that you'd get without the number has no more changes than that, it stands. Otherwise those that save most are chosen: unbounded first, then overflowing, and equal ones by path. They're proposed afresh, along with the nesting limits that the policy names, and every other length and count stays as it is. Adding a missing limit counts as a change, and lowering a nesting limit doesn't.
 
-**The budget comes before the number.** If the chosen limits can't fit it even at their minimums, the next in the ranking are chosen too, until they can. So check `proposal.changes.size`: with `max_changes: 0`, the Post still gets a limit on its tags.
+If the chosen limits can't fit the budget even at their minimums, each of the remaining ranked limits is tried in order, in place of the last one chosen, and the first choice that fits is proposed. **No other choice is tried,** even if one would keep to your number.
+
+**The budget comes before the number.** If none of those choices fits, or the number is 0, the next in the ranking are added to the first choice, until it does. So check `proposal.changes.size`: with `max_changes: 0`, the Post still gets a limit on its tags.
 
 ## Time and memory
 Analysis is about linear in the schema's size times its levels of nesting: a million fields, or a million levels, take about two seconds and up to 1 GB. If the size overflows, it can take twice as long. Each cause has its whole route, so a chain of thousands of unbounded types takes more.
@@ -197,6 +199,6 @@ Most of these are compared with slow models, on random schemas.
 - A refusal is of the right kind, and has the right path, types or size. No proposed limit could be raised on its own, to its next step or its old value, except that a missing one stops at the budget, or the highest step within it. A schema that fits is left alone.
 - Lowering one nesting limit never takes away levels that you need of another.
 - Each saving is right, the right limits are spared, and the largest are cut first, with ties as NOTES.md says.
-- With `max_changes`, the right limits are chosen, and there are only more changes than that if the chosen ones can't fit. A refusal, or a proposal that already meets the number, is the same as without it.
+- With `max_changes`, the right limits are chosen, and there are only more changes than that if none of the choices that are tried can fit. A refusal, or a proposal that already meets the number, is the same as without it.
 - No two limits share a path, and `Schema.new` only says that there's no valid record if there's none.
 - The work grows no faster than is said above, on wide variants, deep recursions and types that hold each other.

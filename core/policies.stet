@@ -12,7 +12,8 @@ pub data Policy {
   // The nesting limits that may be lowered.
   nestings: List<NestingNeed> = [],
   // The most lengths and counts to change. Those that save most are chosen. If they can't fit the
-  // budget, more are chosen until they do, so a proposal can have more changes than this.
+  // budget, each of the others is tried in place of the last. If that fails too, more are chosen
+  // until they fit, so a proposal can have more changes than this.
   max_changes: Whole? = none,
 }
 

@@ -434,7 +434,8 @@ fn Search.spare(edit self, changes: [Change], allowance: Whole) -> Bool {
 }
 
 // Takes every length and count out of the search, except the `most` whose changes save most. If the
-// budget is out of their reach, it keeps the next in the ranking too, until it isn't.
+// budget is out of their reach, it tries each of the others in place of the last. If none will do,
+// it keeps the next in the ranking too, until the budget is in reach.
 fn Search.choose(edit self, changes: [Change], most: Whole) {
   proved require @is_ready()
   claim identical(self, Search { ..old self, ranges: @ranges }) and @is_ready()
@@ -446,11 +447,31 @@ fn Search.choose(edit self, changes: [Change], most: Whole) {
 
   ranges = replace(edit @ranges, List.filled(@ranges.size, none))
   for chosen, change in ranked {
+    if chosen + 1 == most and @choose_last(ranked[chosen..], ranges) { break }
     if chosen >= most and @fits(@lowest_draft().schema) { break }
 
     at = @node_of(change)
     @ranges[at] = ranges[at]
   }
+}
+
+// Puts back the range of the first of these changes that brings the budget in reach. Returns
+// whether there was one.
+fn Search.choose_last(edit self, candidates: [Change], ranges: [Range?]) -> Bool {
+  proved require @is_ready()
+  claim identical(self, Search { ..old self, ranges: @ranges }) and @is_ready()
+  claim every at, range in @ranges {
+    range is none or range == (old @ranges)[at] or (at < ranges.size and range == ranges[at])
+  }
+
+  for change in candidates {
+    at = @node_of(change)
+    @ranges[at] = ranges[at]
+    if @fits(@lowest_draft().schema) { return true }
+    @ranges[at] = none
+  }
+
+  false
 }
 
 fn Search.node_of(self, change: Change) -> Size {

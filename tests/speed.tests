@@ -73,7 +73,7 @@ test "a proposal is quick when its number of changes is far too few" {
   schema = Schema.new([define("T", record(fields))])
 
   // The record has 11,603 bytes, and each field can give up 22.
-  proposal =
-    recordsize.propose(schema, costs.cbor(), 11_603 - 300 * 22, [], Policy { max_changes: 0 })
+  policy = Policy { max_changes: each(0, 1) }
+  proposal = recordsize.propose(schema, costs.cbor(), 11_603 - 300 * 22, [], policy)
   expect proposal.changes.size == 300
 }
