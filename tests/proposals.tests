@@ -95,6 +95,17 @@ test "a map can't be needed to have more entries than it has keys" {
     == "T needs more than the 10 that the schema allows"
 }
 
+test "a refusal gives its size as a bound, since no record may be that large" {
+  // The largest record has 7,900 bytes, but every key is counted as "1000".
+  digits = Schema.new([define("T", map(integer(0, 1000), integer(0, 9)))])
+  _ = recordsize.propose(digits, costs.json(), 8000, [need("T", 1001)]) catch refusal {
+    expect "{refusal}" == "with every limit at its minimum, the bound is still 9,010 bytes"
+    return
+  }
+
+  panic("the bound is over the budget")
+}
+
 test "a list that's emptied needs no limits inside it" {
   texts = Schema.new([define("T", list(text()))])
   expect proposed(texts, 1, [need("T", 0)]) == "T: no limit -> 0"
