@@ -228,6 +228,12 @@ test "a proposal fits, keeps the needs and wastes nothing, or is rightly refused
     expected = expected_refusal(sample, model, budget, needs)
     proposal = recordsize.propose(schema, model, budget, needs) catch refusal {
       expect refusal == expected
+
+      // The model's size is the bound at the minimums, and isn't known to be any record's.
+      if expected is some(:over_budget(size)) {
+        expect "{refusal}" == "with every limit at its minimum, the bound is still {size} bytes"
+      }
+
       continue
     }
 
