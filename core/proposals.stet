@@ -76,7 +76,7 @@ pub type Refusal =
   // With the other named limits at their fewest, a record could use fewer of this one's levels.
   | levels_out_of_reach(types: List<Text>)
   | unlimited_recursion(Cause)
-  // It has the worst size with every limit at its minimum.
+  // It has the bound with every limit at its minimum, though no record has to reach it.
   | over_budget(Bound)
 
 Refusal is Shown {
@@ -96,7 +96,7 @@ Refusal is Shown {
         "nesting {describe_types(types)} would lose needed levels with the other limits at their fewest"
       }
       :unlimited_recursion(cause) => "{cause}, so the schema needs a nesting limit"
-      :over_budget(size) => "with every limit at its minimum, a record can still take {size} bytes"
+      :over_budget(size) => "with every limit at its minimum, the bound is still {size} bytes"
     }
   }
 }

@@ -173,7 +173,7 @@ fn lowering(take types: List<Text>, minimum: Whole) -> Policy {
 
 test "a nesting limit only gives way if the policy names it" {
   expect thread_with(Policy {})
-    == ["with every limit at its minimum, a record can still take 61,015,468 bytes"]
+    == ["with every limit at its minimum, the bound is still 61,015,468 bytes"]
   expect thread_with(lowering(["Comment"], 2)) == [
     "nesting [Comment]: 8 -> 3 (saves 1,497,620,416)",
     "Comment.replies: 10 -> 8 (saves 23,748)",
@@ -204,7 +204,7 @@ test "a nesting limit is never spared, and gives way for a count that is" {
 }
 
 test "a refusal for the budget counts the fewest levels, and the larger of two minimums" {
-  refusal: List<Text> = ["with every limit at its minimum, a record can still take 487,968 bytes"]
+  refusal: List<Text> = ["with every limit at its minimum, the bound is still 487,968 bytes"]
   expect thread_with(lowering(["Comment"], 5)) == refusal
 
   (first, second) = each((0, 5), (5, 0))
@@ -310,7 +310,7 @@ test "a needed path that's out of reach is refused before needed levels are" {
 
 test "nesting limits that overlap aren't refused if each keeps its levels" {
   expect doc_with(1000, [sections(4), both_types(5)])
-    == ["with every limit at its minimum, a record can still take 13,081 bytes"]
+    == ["with every limit at its minimum, the bound is still 13,081 bytes"]
 
   nestings: List<NestingNeed> = each([sections(2), both_types(3)], [both_types(3)])
   expect doc_with(1000, nestings) == ["nesting [Doc, Section]: 5 -> 3 (saves 12,570)", "511 bytes"]
@@ -425,7 +425,7 @@ test "a schema that fits is left alone, and a refusal is the same, whatever the 
   (needs, policy) = ([need("Order.lines", 50)], each(Policy {}, at_most(0), at_most(1)))
   expect proposed(order(), 70_000, needs, policy) == ["60,815 bytes"]
   expect proposed(order(), 400, needs, policy)
-    == ["with every limit at its minimum, a record can still take 486 bytes"]
+    == ["with every limit at its minimum, the bound is still 486 bytes"]
 }
 
 test "an unbounded saving is chosen first, and then one that overflows" {

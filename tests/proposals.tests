@@ -37,20 +37,20 @@ test "a need is kept at the cost of the others, and the larger of two applies" {
 
 test "a field is only emptied if a need of 0 allows it" {
   expect proposed(three_fields(), 12)
-    == "with every limit at its minimum, a record can still take 13 bytes"
+    == "with every limit at its minimum, the bound is still 13 bytes"
   expect proposed(three_fields(), 12, [need("T.b", 0)])
     == "T.a: 10 -> 1, T.b: 200 -> 0, T.c: no limit -> 1"
 }
 
 test "a text that counts bytes keeps room for one of its letters" {
   faces = Schema.new([define("T", text(40, :utf8_bytes, :only("😀€")))])
-  expect proposed(faces, 3) == "with every limit at its minimum, a record can still take 4 bytes"
+  expect proposed(faces, 3) == "with every limit at its minimum, the bound is still 4 bytes"
   expect proposed(faces, 4) == "T: 40 -> 3"
   expect proposed(faces, 3, [need("T", each(0, 1))]) == "T: 40 -> 2"
 
   key = text(40, :utf8_bytes, :only("абв"))
   expect proposed(Schema.new([define("T", map(key, null(), 9))]), 4)
-    == "with every limit at its minimum, a record can still take 5 bytes"
+    == "with every limit at its minimum, the bound is still 5 bytes"
 }
 
 test "a need has to name a limit, and be within it" {
@@ -80,13 +80,13 @@ test "a need for entries keeps a map's keys long enough to tell them apart" {
   expect proposed(pairs, 96, [need("T", 15)]) == "T: 16 -> 15, T[key]: 10 -> 4"
   expect proposed(pairs, 76, [need("T", 15)]) == "T[key]: 10 -> 3"
   expect proposed(pairs, 96, [need("T", 16), need("T[key]", 0)])
-    == "with every limit at its minimum, a record can still take 97 bytes"
+    == "with every limit at its minimum, the bound is still 97 bytes"
 }
 
 test "a need for one entry doesn't let its key be emptied" {
   single = Schema.new([define("T", map(text(10, :utf8_bytes), null(), 1))])
   expect proposed(single, 3, [need("T", 1)])
-    == "with every limit at its minimum, a record can still take 4 bytes"
+    == "with every limit at its minimum, the bound is still 4 bytes"
 }
 
 test "a map can't be needed to have more entries than it has keys" {
