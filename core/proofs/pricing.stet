@@ -29,10 +29,6 @@ pub proof fn own_size_covers(
 
 proof fn label_is_covered(model: CostModel, naming: Naming, label: Label) {
   claim label_size<Bound>(model, naming, label).covers(label_bytes(model, naming, label))
-
-  characters = label.name.char_list()
-  escaped = escaped_size(model.escaping, characters)
-  framing_covers(model.text, :at_most(characters.size), Bound.of(escaped), characters.size, escaped)
 }
 
 proof fn integer_is_covered(model: CostModel, low: Integer, high: Integer, number: Int) {
