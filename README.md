@@ -109,7 +109,7 @@ nesting [Comment]: 8 -> 3 (saves 60,996,100)
 
 Steps, an allowance and `max_changes` never cause a refusal. A nesting limit is refused if there's none with exactly those types (`:unknown_nesting`), if you need more levels than it has (`:levels_above_limit`), or if the fewest levels would leave no valid record (`:no_record_left`) or none that can use a path with a need above 0 (`:path_out_of_reach`). So state a need for a list of replies, or one level may leave it with nothing to hold.
 
-Limits that overlap can take each other's levels: with `[Doc, Section]` at 3, a Doc has only 2 levels of `[Section]`. So it's also refused, whatever the budget, if a record can use fewer of a named limit's levels with all of them at their fewest than with that one alone (`:levels_out_of_reach`). The refusal names the first such limit in the schema's order.
+Limits that overlap can take each other's levels. If a Doc holds nested Sections, then 3 levels of `[Doc, Section]` leave only 2 of `[Section]`. So a policy is also refused, whatever the budget, if a record can use fewer of a named limit's levels with all of them at their fewest than with that one alone (`:levels_out_of_reach`). The refusal names the first such limit in the schema's order.
 
 ### Fewer changes
 The Post at the top gets three changes. To make fewer and deeper cuts:

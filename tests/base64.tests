@@ -83,6 +83,11 @@ fn encoded_size(model: CostModel, raw: [u8]) -> Int {
   `""`.size + codec.base64(raw).char_list().sum(character => cost_of(model, character))
 }
 
+test "real bytes reach the bounds above" {
+  expect encoded_size(escaping(costs.json(), '/', 2), List.filled(300, u8(0xff))) == 802
+  expect encoded_size(escaping(costs.json(), '=', 6), List.filled(298, u8(0))) == 412
+}
+
 fn measure(seed: u64, raw: [u8]) -> Int {
   tested claim result == record_size(draw_model(seed), :bytes(raw))
 
