@@ -1,19 +1,15 @@
 # Notes
 
-## Open questions
-- **Should escapes apply to a map's integer keys?** JSON writes them as text, but they're counted as digits and quotes, whatever the model's escapes are. If an encoder escaped `-` or a digit there, a record could be larger than its bound, unless `integer_key_quotes` allowed for it. They're left alone, since every answer that the ticket on base64 didn't name had to stay the same.
-
 ## Rules that must always hold
-1. No valid record is larger or deeper than the bound that I was given, when my encoder escapes only what my model says, in base64 too.
+1. No valid record is larger or deeper than the bound that I was given, for an encoder that spends no more than my model says.
 2. A size or a share that's too big to count is never shown as a small one.
 3. If my record is unbounded, I'm told a path that's really responsible.
 4. With all of the proposed changes made, nesting included, every valid record fits my budget.
 5. No proposed limit, nesting included, is below a minimum that I stated, or looser than the one that I had.
 6. I'm only told that my budget can't be met if my minimums don't fit it. That's judged by the bound, with the nesting limits that I let be lowered at their fewest levels.
 7. With steps, every changed length or count is a step or its minimum.
-8. Steps, sparing and a number of changes never turn a proposal into a refusal.
-9. A proposal that has no more changes to lengths and counts than my number is the same as with no number. So is a refusal, whatever my number.
-10. Lowering one nesting limit never takes away levels that I need of another.
+8. Steps, sparing and a number of changes never cause, lift or alter a refusal. Nor does my number alter a proposal that already keeps to it.
+9. Lowering one nesting limit never takes away levels that I need of another.
 
 ## Other rules
 - A bound can be too high in four cases. A map's keys are all counted at their largest, though they have to differ. A text's limit in bytes is all charged at its costliest character's rate, rounded up. JSON's backspace and form feed are counted as six bytes. Base64 text is all charged at its costliest character, even in the last group, where only some can occur.
