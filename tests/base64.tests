@@ -49,6 +49,14 @@ test "escapes don't touch an expansion that the user has set" {
   expect bound(300, model) == :at_most(402)
 }
 
+test "a length prefix counts base64 at its escaped size" {
+  plain = CostModel { ..costs.cbor(), bytes_expansion: base64_text() }
+  expect (bound(93, plain), bound(96, plain)) == (:at_most(126), :at_most(130))
+
+  escaped = escaping(plain, '/', 2)
+  expect (bound(93, escaped), bound(96, escaped)) == (:at_most(250), :at_most(259))
+}
+
 // The rest really encodes some bytes, under escapes that are drawn at random.
 
 // Base64's own characters, those on each side of its ranges, and those of its form for URLs.

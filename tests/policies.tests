@@ -283,13 +283,18 @@ test "at a tie, nesting limits go up in the schema's order, and one that isn't n
     == ["nesting [B]: 5 -> 2 (saves 6)", "25 bytes"]
 }
 
-fn doc_with(budget: Whole, take nestings: List<NestingNeed>) -> List<Text> {
+fn doc(section_levels: Whole, shared_levels: Whole) -> Schema {
   section = record([field("title", text(10)), field("parts", list(named("Section"), 5))])
   types = [define("Doc", record([field("body", named("Section"))])), define("Section", section)]
-  schema = Schema.new(types, [nesting(["Section"], 4), nesting(["Doc", "Section"], 5)])
-  proposed(schema, budget, [need("Section.title", 10), need("Section.parts", 5)], Policy {
-    nestings,
-  })
+  Schema.new(types, [
+    nesting(["Section"], section_levels),
+    nesting(["Doc", "Section"], shared_levels),
+  ])
+}
+
+fn doc_with(budget: Whole, take nestings: List<NestingNeed>) -> List<Text> {
+  needs = [need("Section.title", 10), need("Section.parts", 5)]
+  proposed(doc(4, 5), budget, needs, Policy { nestings })
 }
 
 fn sections(levels: Whole) -> NestingNeed { need_levels(["Section"], levels) }
@@ -314,6 +319,11 @@ test "nesting limits that overlap aren't refused if each keeps its levels" {
 
   nestings: List<NestingNeed> = each([sections(2), both_types(3)], [both_types(3)])
   expect doc_with(1000, nestings) == ["nesting [Doc, Section]: 5 -> 3 (saves 12,570)", "511 bytes"]
+}
+
+test "a need for levels that no record could use anyway isn't refused" {
+  expect proposed(doc(6, 3), 400, [need("Section.parts", 5)], lowering(["Section"], 4))
+    == ["Section.title: 10 -> 6 (saves 144)", "367 bytes"]
 }
 
 // A number of changes
@@ -461,4 +471,29 @@ test "if the last limit that's chosen isn't enough, another takes its place" {
 test "if none can take its place, the number gives way" {
   expect proposed(texts([("c", 100), ("b", 100), ("a", 100)]), 700, [], at_most(1))
     == ["T.a: 100 -> 6 (saves 564)", "T.b: 100 -> 7 (saves 558)", "700 bytes"]
+}
+
+test "a variant's cases can't take the last place, so a limit that saves less does" {
+  letters = text(110, alphabet: :only("a"))
+  message = record([
+    field("note", text(300, alphabet: :only("a"))),
+    field("header", text(100, alphabet: :only("a"))),
+    field("event", variant([case("x", letters), case("y", letters), case("z", letters)])),
+  ])
+
+  expect proposed(Schema.new([define("T", message)]), 200, [], at_most(2))
+    == ["T.header: 100 -> 25 (saves 75)", "T.note: 300 -> 25 (saves 275)", "200 bytes"]
+}
+
+test "cutting only a map's keys may put its count out of reach, unless that has a need" {
+  key = text(200, alphabet: :only("0123456789"))
+  digits = Schema.new([define("T", map(key, integer(0, 9), 150))])
+  expect proposed(digits, 1000, [], at_most(1)) == ["T[key]: 200 -> 2 (saves 29,973)", "778 bytes"]
+  expect proposed(digits, 1000, [need("T", 150)], at_most(1))
+    == ["with every limit at its minimum, the bound is still 1,201 bytes"]
+}
+
+test "nesting may go down to its fewest levels to keep to the number" {
+  expect proposed(thread(), 1000, [], at_most(0, lowering(["Comment"], 1)))
+    == ["nesting [Comment]: 8 -> 1 (saves 6,943,332,639)", "624 bytes"]
 }

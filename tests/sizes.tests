@@ -49,6 +49,16 @@ test "a map has no more entries than it has keys" {
   expect worst(map(integer(1, Int.max_value()), null())).0 == :overflow
 }
 
+test "escapes don't touch a map's integer keys, so their quotes have to allow for them" {
+  schema = Schema.new([define("T", map(integer(-9, -1), null(), 1))])
+  var model = costs.json()
+  model.escaping.escapes['-'] = 6
+  expect recordsize.analyze(schema, model).size == :at_most(11)
+
+  model.integer_key_quotes = 7
+  expect recordsize.analyze(schema, model).size == :at_most(`{"\u002d1":null}`.size)
+}
+
 test "the largest case and the deepest one may differ" {
   choice = variant([case("a_very_long_name"), case("x", list(null(), 1))])
   expect worst(choice) == like(`"a_very_long_name"`, 2)
