@@ -37,6 +37,14 @@ fn packed_model() -> CostModel {
   }
 }
 
+// A valid record of its sample. Only this module can make one.
+pub check RealRecord { pub sample: Sample, pub format: Format, pub value: Value }
+
+pub fn largest_record(sample: Sample, format: Format) -> RealRecord {
+  value = Search { sample, goal: :largest(format), stand_in: 1 }.record()
+  RealRecord { sample, format, value }
+}
+
 pub type Goal = largest(Format) | deepest
 
 // `stand_in` is used wherever a limit is missing. A map always has different keys, and only as many

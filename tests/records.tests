@@ -5,7 +5,8 @@ import recordsize
 import ../core/outlines { Label }
 import ../core/records { Entry, Member, Record, is_valid_record, record_depth, record_size }
 import ../costs { CostModel }
-import ./builders { Search, model_of }
+import ../shapes { define, list, null }
+import ./builders { RealRecord, largest_record, model_of }
 import ./encoders { Format, Value }
 import ./samples { Sample }
 
@@ -43,18 +44,16 @@ fn exact_model(format: Format) -> CostModel {
   model
 }
 
-// Returns a record's size and depth. The claim is checked on each call that a test makes.
-fn measure(
-  sample: Sample,
-  format: Format,
-  value: Value,
-  encode: fn(Value) -> List<u8>,
-) -> (Int, Int) {
-  tested claim is_valid_record(sample.definitions, sample.nestings, [], as_record(value))
-  tested claim result.0 == record_size(exact_model(format), as_record(value))
-  tested claim result.1 == record_depth(as_record(value))
+// Returns a record's size and depth. Stet tries a tested claim on generated arguments as well as on
+// the tests' own, and these claims are false of most values. A RealRecord can't be generated.
+fn measure(real: RealRecord) -> (Int, Int) {
+  spec record = as_record(real.value)
 
-  (encode(value).size, value.depth())
+  tested claim is_valid_record(real.sample.definitions, real.sample.nestings, [], record)
+  tested claim result.0 == record_size(exact_model(real.format), record)
+  tested claim result.1 == record_depth(record)
+
+  (real.format.encode(real.value).size, real.value.depth())
 }
 
 test "a real record is valid to the claims, which give it its encoded size" (seed: u64) {
@@ -65,9 +64,18 @@ test "a real record is valid to the claims, which give it its encoded size" (see
       report = recordsize.analyze(sample.schema(), model_of(format))
       if not report.fits(400) { continue }
 
-      value = Search { sample, goal: :largest(format), stand_in: 1 }.record()
-      (size, _) = measure(sample, format, value, built => format.encode(built))
+      (size, _) = measure(largest_record(sample, format))
       expect not report.fits(size - 1)
     }
   }
+}
+
+test "a list of 1,001 nulls is valid to the claims, and has the size and depth of its bound" {
+  sample = Sample { definitions: [define("A", list(null(), 1001))], nestings: [] }
+  real = largest_record(sample, :json)
+  expect real.value is :named(_, :list(items)) and items.size == 1001
+  expect measure(real) == (5006, 1)
+
+  report = recordsize.analyze(sample.schema(), model_of(:json))
+  expect (report.size, report.depth) == (:at_most(5006), :at_most(1))
 }
