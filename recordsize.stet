@@ -5,12 +5,14 @@ pub module
 
 import ./core/bounds
 import ./core/causes
+import ./core/changes
 import ./core/nestings
 import ./core/policies
-import ./core/problems
 import ./core/proposals
 import ./core/ranking
+import ./core/refusals
 import ./core/reports
+import ./core/schema_errors
 import ./core/schemas
 import ./core/values
 import ./costs { CostModel, Whole }
@@ -18,18 +20,18 @@ import ./costs { CostModel, Whole }
 pub type Bound = bounds.Bound
 pub type Schema = schemas.Schema
 pub type Limit = schemas.Limit
-pub type SchemaError = problems.SchemaError
+pub type SchemaError = schema_errors.SchemaError
 pub type Report = reports.Report
 pub type Share = ranking.Share
 pub type Cause = causes.Cause
 pub type Reason = causes.Reason
-pub type Need = proposals.Need
+pub type Need = policies.Need
 pub type Policy = policies.Policy
 pub type NestingNeed = policies.NestingNeed
-pub type Proposal = proposals.Proposal
-pub type Change = proposals.Change
-pub type NestingChange = proposals.NestingChange
-pub type Refusal = proposals.Refusal
+pub type Proposal = changes.Proposal
+pub type Change = changes.Change
+pub type NestingChange = changes.NestingChange
+pub type Refusal = refusals.Refusal
 
 // Any record at all. Only claims use it.
 pub type Value = values.Value

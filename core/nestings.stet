@@ -5,7 +5,7 @@ part proofs/nestings
 import ../shapes { Nesting }
 import ./bounds { Whole }
 import ./policies { NestingNeed }
-import ./proposals { Refusal }
+import ./refusals { Refusal }
 import ./schemas { Schema }
 
 // Lowers each nesting limit that's named to the fewest levels that are needed.

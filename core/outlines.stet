@@ -4,8 +4,8 @@ part proofs/outlines
 
 import ../shapes { Case, Definition, Field, Integer, Shape, TextRule }
 import ./bounds { Whole }
-import ./problems { SchemaError }
 import ./records { inside, spelled }
+import ./schema_errors { SchemaError }
 
 // A format identifies a field or a case by one of these two.
 pub data Label { name: Text, position: Size }

@@ -1,6 +1,9 @@
-// What a designer can ask of a proposal, beyond its budget and their needs.
+// What a designer can ask of a proposal, beyond its budget.
 
 import ./bounds { Whole }
+
+// The least that a path's length or count limit may be.
+pub data Need { path: Text, minimum: Whole }
 
 // Each part works alone or with the others.
 pub data Policy {

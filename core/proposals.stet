@@ -10,96 +10,19 @@ part proofs/proposals
 import ../costs { CostModel }
 import ../shapes { Alphabet, Nesting }
 import ./bounds { Bound, Whole }
-import ./causes { Cause, causes_in }
+import ./causes { causes_in }
+import ./changes { Change, NestingChange, Proposal }
 import ./keys
 import ./nestings {
   at_fewest_levels, has_levels, is_no_deeper, levels_out_of_reach, only_lowers_named,
 }
 import ./outlines { Kind, Node, key_of }
-import ./policies { NestingNeed, Policy, Steps }
+import ./policies { Need, NestingNeed, Policy, Steps }
+import ./refusals { Refusal }
 import ./reports { report_on }
 import ./schemas { Schema }
 import ./values { Value, has_limit, is_in, is_limited_at, units_in }
 import ./worst
-
-// The least that a path's length or count limit may be.
-pub data Need { path: Text, minimum: Whole }
-
-// `saving` is how much the bound would grow if this change alone were undone.
-pub data Change { path: Text, from: Whole?, to: Whole, saving: Bound }
-
-Change is Shown {
-  fn text(self) -> Text {
-    from = @from.map(limit => limit.with_commas()) else "no limit"
-    "{@path}: {from} -> {@to.with_commas()} ({describe_saving(@saving)})"
-  }
-}
-
-// `types` are as the schema lists them.
-pub data NestingChange { types: List<Text>, from: Whole, to: Whole, saving: Bound }
-
-NestingChange is Shown {
-  fn text(self) -> Text {
-    levels = "{@from.with_commas()} -> {@to.with_commas()}"
-    "nesting {describe_types(@types)}: {levels} ({describe_saving(@saving)})"
-  }
-}
-
-fn describe_types(types: [Text]) -> Text { "[{types.join(", ")}]" }
-
-fn describe_saving(saving: Bound) -> Text {
-  match saving {
-    :at_most(bytes) => "saves {bytes.with_commas()}"
-    :overflow => "its saving overflows"
-    :unbounded => "its saving is unbounded"
-  }
-}
-
-pub data Proposal {
-  // It has all of the changes made.
-  schema: Schema,
-  // To lengths and counts, in order of path.
-  changes: List<Change>,
-  // In the schema's order. There are none unless the policy names a nesting limit.
-  nesting_changes: List<NestingChange> = [],
-}
-
-pub type Refusal =
-  | unknown_path(path: Text)
-  | need_above_limit(path: Text, limit: Whole)
-  | unknown_nesting(types: List<Text>)
-  | levels_above_limit(types: List<Text>, limit: Whole)
-  // This nesting limit's fewest levels would leave no valid record.
-  | no_record_left(types: List<Text>)
-  // The fewest levels would leave no valid record that can use this path, which has a need.
-  | path_out_of_reach(path: Text)
-  // With the other named limits at their fewest, a record could use fewer of this one's levels.
-  | levels_out_of_reach(types: List<Text>)
-  | unlimited_recursion(Cause)
-  // It has the bound with every limit at its minimum, though no record has to reach it.
-  | over_budget(Bound)
-
-Refusal is Shown {
-  fn text(self) -> Text {
-    match self {
-      :unknown_path(path) => "{path} isn't the path of a text, bytes, a list or a map"
-      :need_above_limit(path, limit) => "{path} needs more than the {limit} that the schema allows"
-      :unknown_nesting(types) => "no nesting limit has exactly the types {describe_types(types)}"
-      :levels_above_limit(types, limit) => {
-        "nesting {describe_types(types)} needs more than the {limit} levels that the schema allows"
-      }
-      :no_record_left(types) => {
-        "nesting {describe_types(types)} would leave no valid record at its fewest levels"
-      }
-      :path_out_of_reach(path) => "{path} is needed, but could hold nothing at the fewest levels"
-      :levels_out_of_reach(types) => {
-        "nesting {describe_types(types)} would lose needed levels with the other limits at their fewest"
-      }
-      :unlimited_recursion(cause) => "{cause}, so the schema needs a nesting limit"
-      :over_budget(size) => "with every limit at its minimum, the bound is still {size} bytes"
-    }
-  }
-}
 
 pub fn propose(
   schema: Schema,

@@ -6,7 +6,7 @@ import ../shapes { Definition, Nesting }
 import ./bounds { Whole }
 import ./keys { capacity, is_capacity, value_is_within_capacity }
 import ./outlines { Outline, is_outline_of }
-import ./problems { SchemaError }
+import ./schema_errors { SchemaError }
 import ./unrolling { Layout }
 import ./values { Value, depth_of, has_limit, is_limited_at, is_valid, levels_of, size_of }
 

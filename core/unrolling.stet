@@ -8,7 +8,7 @@ import graph { Graph }
 import ../shapes { Nesting }
 import ./bounds { Whole }
 import ./outlines { Node }
-import ./problems { SchemaError }
+import ./schema_errors { SchemaError }
 import ./values { Value, is_valid, levels_of, own_level }
 
 pub data State { node: Size, levels: List<Whole> }
