@@ -8,6 +8,7 @@ import ./core/causes
 import ./core/changes
 import ./core/nestings
 import ./core/policies
+import ./core/promises
 import ./core/proposals
 import ./core/ranking
 import ./core/refusals
@@ -53,7 +54,7 @@ pub fn analyze(schema: Schema, model: CostModel) -> Report {
 
   // If the report says that a budget is enough, no valid record is over it.
   claim every budget: Int {
-    if result.fits(budget) { proposals.always_fits(schema, model, budget) }
+    if result.fits(budget) { promises.always_fits(schema, model, budget) }
   }
 
   // No path is blamed wrongly. Report's own type says that an unbounded size has a cause.
@@ -84,49 +85,49 @@ pub fn propose(
   policy: Policy = Policy {},
 ) -> Proposal fails Refusal {
   // Every record that's valid under the proposed limits fits the budget.
-  claim if succeeds { proposals.always_fits(result.schema, model, budget) }
+  claim if succeeds { promises.always_fits(result.schema, model, budget) }
 
   // No limit is below a stated minimum, and no need is ignored.
   claim if succeeds {
-    every stated in needs { proposals.meets(result.schema, stated) }
+    every stated in needs { promises.meets(result.schema, stated) }
   }
 
   claim if succeeds {
-    every stated in policy.nestings { proposals.meets_levels(result.schema, stated) }
+    every stated in policy.nestings { promises.meets_levels(result.schema, stated) }
   }
 
   // No length or count that has no stated need is cut so far that it has to be empty.
-  claim if succeeds { proposals.empties_nothing(schema, result.schema, needs) }
+  claim if succeeds { promises.empties_nothing(schema, result.schema, needs) }
 
   // No limit is looser than it was, and nothing else has changed.
-  claim if succeeds { proposals.is_tightening(schema, result.schema) }
+  claim if succeeds { promises.is_tightening(schema, result.schema) }
 
   // A nesting limit only changes if the policy names it.
   claim if succeeds {
-    nestings.only_lowers_named(schema, result.schema, policy.nestings)
+    promises.only_lowers_named(schema, result.schema, policy.nestings)
   }
 
   // With steps, each changed length or count is a step or its minimum.
   claim if succeeds and policy.steps is some(steps) {
-    proposals.keeps_to_steps(schema, result.schema, needs, steps)
+    promises.keeps_to_steps(schema, result.schema, needs, steps)
   }
 
   // The lists of changes say exactly how the two schemas differ.
   claim if succeeds {
-    proposals.are_the_changes(result.changes, schema, result.schema)
-      and proposals.are_the_nesting_changes(result.nesting_changes, schema, result.schema)
+    promises.are_the_changes(result.changes, schema, result.schema)
+      and promises.are_the_nesting_changes(result.nesting_changes, schema, result.schema)
   }
 
   // There's always a proposal if the schema allows the needs, and the minimums fit the budget.
   claim if policy.nestings.is_empty() {
     succeeds
-      == ((every stated in needs { proposals.meets(schema, stated) })
+      == ((every stated in needs { promises.meets(schema, stated) })
         and proposals.minimums_fit(schema, model, budget, needs))
   }
 
   // If nesting limits are named, their fewest levels count too. No other part of a policy does.
   claim succeeds
-    == ((every stated in needs { proposals.meets(schema, stated) })
+    == ((every stated in needs { promises.meets(schema, stated) })
       and nestings.at_fewest_levels(schema, policy.nestings) returns shallowest
       and proposals.need_out_of_reach(schema, shallowest, needs) is none
       and nestings.levels_out_of_reach(schema, shallowest, policy.nestings) is none

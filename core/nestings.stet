@@ -5,6 +5,7 @@ part proofs/nestings
 import ../shapes { Nesting }
 import ./bounds { Whole }
 import ./policies { NestingNeed }
+import ./promises { are_called_for, has_levels, is_named, is_no_deeper, only_lowers_named }
 import ./refusals { Refusal }
 import ./schemas { Schema }
 
@@ -135,41 +136,4 @@ fn has_exactly(nesting: Nesting, types: [Text]) -> Bool {
   claim result == is_named(nesting, types)
 
   types.all(name => nesting.types.has(name)) and nesting.types.all(name => types.has(name))
-}
-
-// What a proposal promises of nesting limits
-
-// The shapes are the same, and so are the nesting limits, except that some may have fewer levels.
-pub spec fn is_no_deeper(before: Schema, after: Schema) -> Bool {
-  after.layout.nodes == before.layout.nodes
-    and after.layout.nestings.size == before.layout.nestings.size
-    and every at, was in before.layout.nestings {
-      after.layout.nestings[at].types == was.types
-        and after.layout.nestings[at].max_levels <= was.max_levels
-    }
-}
-
-// The nesting limit exists, and allows at least the need's minimum.
-pub spec fn has_levels(nestings: [Nesting], need: NestingNeed) -> Bool {
-  (any nesting in nestings { is_named(nesting, need.types) }) and every nesting in nestings {
-    not is_named(nesting, need.types) or nesting.max_levels >= need.minimum
-  }
-}
-
-pub spec fn only_lowers_named(before: Schema, after: Schema, needs: [NestingNeed]) -> Bool {
-  after.layout.nestings.size == before.layout.nestings.size
-    and every at, was in before.layout.nestings {
-      after.layout.nestings[at].max_levels == was.max_levels
-        or any need in needs { is_named(was, need.types) }
-    }
-}
-
-// One of the needs stops a nesting limit from having fewer levels than these.
-spec fn are_called_for(nesting: Nesting, levels: Int, needs: [NestingNeed]) -> Bool {
-  any need in needs { is_named(nesting, need.types) and need.minimum == levels }
-}
-
-spec fn is_named(nesting: Nesting, types: [Text]) -> Bool {
-  (every name in types { nesting.types.has(name) })
-    and every name in nesting.types { types.has(name) }
 }

@@ -8,20 +8,23 @@
 part proofs/proposals
 
 import ../costs { CostModel }
-import ../shapes { Alphabet, Nesting }
+import ../shapes { Alphabet }
 import ./bounds { Bound, Whole }
 import ./causes { causes_in }
 import ./changes { Change, NestingChange, Proposal }
 import ./keys
-import ./nestings {
-  at_fewest_levels, has_levels, is_no_deeper, levels_out_of_reach, only_lowers_named,
+import ./nestings { at_fewest_levels, levels_out_of_reach }
+import ./outlines { Node, key_of }
+import ./policies { Need, Policy, Steps }
+import ./promises {
+  allows, always_fits, are_the_changes, are_the_nesting_changes, empties_nothing, has_room,
+  is_about, is_called_for, is_key_minimum, is_no_deeper, is_tightening, keeps_room, keeps_to_steps,
+  meets, meets_levels, only_lowers_named,
 }
-import ./outlines { Kind, Node, key_of }
-import ./policies { Need, NestingNeed, Policy, Steps }
 import ./refusals { Refusal }
 import ./reports { report_on }
 import ./schemas { Schema }
-import ./values { Value, has_limit, is_in, is_limited_at, units_in }
+import ./values { has_limit, is_in }
 import ./worst
 
 pub fn propose(
@@ -588,155 +591,4 @@ fn growth(proposed: Bound, loosened: Bound) -> Bound {
   :at_most(before) = proposed else panic("a proposal fits its budget")
   :at_most(after) = loosened else return loosened
   :at_most(after - before)
-}
-
-// What a proposal promises
-
-pub spec fn always_fits(schema: Schema, model: CostModel, budget: Int) -> Bool {
-  every record: Value {
-    if schema.accepts(record) { schema.size_of(record, model) <= budget }
-  }
-}
-
-// Only limits have changed, and none has been raised or removed.
-pub spec fn is_tightening(before: Schema, after: Schema) -> Bool {
-  is_no_deeper(before, after) and every at, limit in before.node_limits {
-    if limit is some(was) { after.node_limits[at] is some(now) and now <= was } else { true }
-  }
-}
-
-// Where no need is stated, a limit that had room for something still has.
-pub spec fn empties_nothing(before: Schema, after: Schema, needs: [Need]) -> Bool {
-  after.node_limits.size == before.node_limits.size and every at, node in before.layout.nodes {
-    keeps_room(node, before.node_limits[at], after.node_limits[at], needs)
-  }
-}
-
-spec fn keeps_room(node: Node, before: Int?, after: Int?, needs: [Need]) -> Bool {
-  (any need in needs { is_about(need, node) })
-    or not has_room(node.kind, before)
-    or has_room(node.kind, after)
-}
-
-// Whether a limit lets in a character of a text's alphabet, or else a byte, an item or an entry.
-spec fn has_room(kind: Kind, limit: Int?) -> Bool {
-  most = limit else return true
-  :text(rule) = kind else return most >= 1
-  any letter: Char {
-    is_in(rule.alphabet, letter) and units_in(rule, letter) <= most
-  }
-}
-
-// Every limit that was lowered or added is listed, and nothing else is.
-pub spec fn are_the_changes(changes: [Change], before: Schema, after: Schema) -> Bool {
-  (every at, limit in before.node_limits {
-    if at < after.node_limits.size and after.node_limits[at] is some(now) and limit != now {
-      any change in changes { is_change_at(change, before, after, at) }
-    } else {
-      true
-    }
-  })
-    and every change in changes {
-      any at in 0..before.node_limits.size { is_change_at(change, before, after, at) }
-    }
-}
-
-spec fn is_change_at(change: Change, before: Schema, after: Schema, at: Int) -> Bool {
-  0 <= at < before.node_limits.size
-    and at < after.node_limits.size
-    and change.path == before.layout.nodes[at].path
-    and change.from == before.node_limits[at]
-    and after.node_limits[at] == change.to
-    and change.from != change.to
-}
-
-// Every nesting limit that was lowered is listed, and nothing else is.
-pub spec fn are_the_nesting_changes(
-  changes: [NestingChange],
-  before: Schema,
-  after: Schema,
-) -> Bool {
-  after.layout.nestings.size == before.layout.nestings.size
-    and (every at, was in before.layout.nestings {
-      after.layout.nestings[at].max_levels == was.max_levels
-        or any change in changes { is_nesting_change(change, was, after.layout.nestings[at]) }
-    })
-    and every change in changes {
-      any at, was in before.layout.nestings {
-        is_nesting_change(change, was, after.layout.nestings[at])
-      }
-    }
-}
-
-spec fn is_nesting_change(change: NestingChange, was: Nesting, now: Nesting) -> Bool {
-  change.types == was.types
-    and change.from == was.max_levels
-    and change.to == now.max_levels
-    and change.from != change.to
-}
-
-// Each length or count that has changed is a step, or else as low as it may go.
-pub spec fn keeps_to_steps(before: Schema, after: Schema, needs: [Need], steps: [Whole]) -> Bool {
-  after.node_limits.size == before.node_limits.size and every at, node in before.layout.nodes {
-    after.node_limits[at] == before.node_limits[at]
-      or (after.node_limits[at] is some(now)
-        and (steps.has(now) or is_called_for(before.layout.nodes, needs, node, now)))
-  }
-}
-
-// The need's path exists, and allows at least its minimum.
-pub spec fn meets(schema: Schema, need: Need) -> Bool {
-  (any node in schema.layout.nodes { is_about(need, node) })
-    and every at, node in schema.layout.nodes {
-      not is_about(need, node) or allows(schema, at, need.minimum)
-    }
-}
-
-pub spec fn meets_levels(schema: Schema, need: NestingNeed) -> Bool {
-  has_levels(schema.layout.nestings, need)
-}
-
-// A node's limit is at least `count`, and if it's a map, it has that many different keys too. No
-// key is longer than the largest Int.
-spec fn allows(schema: Schema, at: Int, count: Int) -> Bool {
-  if not 0 <= at < schema.node_limits.size { return false }
-  if schema.node_limits[at] is some(limit) and limit < count { return false }
-
-  key = key_of(schema.layout.nodes, schema.layout.nodes[at]) else return true
-  longest = schema.node_limits[key] else Int.max_value()
-  (keys.exact_key_count(schema.layout.nodes[key].kind, longest) else count) >= count
-}
-
-// Something stops a node's limit from being any lower than this: a need for it, a need for the map
-// whose keys it limits, or if it has no need, the rule that nothing is emptied.
-spec fn is_called_for(nodes: [Node], needs: [Need], node: Node, limit: Int) -> Bool {
-  (any need in needs { is_about(need, node) and limit <= need.minimum })
-    or (any length: Whole {
-      is_key_minimum(nodes, needs, node.path, length) and limit <= length
-    })
-    or (not has_room(node.kind, limit - 1) and not any need in needs { is_about(need, node) })
-}
-
-// The keys at this path have to be this long, for their map to have the entries that it needs.
-spec fn is_key_minimum(nodes: [Node], needs: [Need], path: Str, length: Int) -> Bool {
-  any need in needs {
-    any node in nodes {
-      is_about(need, node)
-        and key_of(nodes, node) is some(key)
-        and nodes[key].path == path
-        and nodes[key].kind is :text(rule)
-        and keys.is_shortest(rule, need.minimum, length)
-    }
-  }
-}
-
-spec fn is_about(need: Need, node: Node) -> Bool { is_limited_at(node, need.path) }
-
-// Nothing in the range is looser than the old limit, or breaks a need that the old limit met.
-spec fn is_allowed(range: Range, node: Node, limit: Whole?, needs: [Need]) -> Bool {
-  (limit is none or limit == range.ceiling) and every need in needs {
-    not is_about(need, node)
-      or range.floor >= need.minimum
-      or (limit is some(was) and was < need.minimum)
-  }
 }

@@ -8,7 +8,7 @@ import ../shapes { Definition, Field, Nesting, Shape }
 import ./bounds { Whole }
 import ./changes { Change, NestingChange, Proposal }
 import ./outlines { Label, Node, has_body, is_outline_of, lays_out, lays_out_case, lays_out_field }
-import ./proposals { are_the_changes, are_the_nesting_changes, is_tightening }
+import ./promises { are_the_changes, are_the_nesting_changes, is_tightening }
 import ./schemas { Schema }
 import ./values {
   Value, depth_of, expanded_bytes, frame_bytes, greatest, has_distinct_keys, integer_bytes, is_in,

@@ -77,3 +77,12 @@ proof fn need_is_met(before: Schema, after: Schema, needs: [Need], need: Need) {
     }
   }
 }
+
+// Nothing in the range is looser than the old limit, or breaks a need that the old limit met.
+spec fn is_allowed(range: Range, node: Node, limit: Whole?, needs: [Need]) -> Bool {
+  (limit is none or limit == range.ceiling) and every need in needs {
+    not is_about(need, node)
+      or range.floor >= need.minimum
+      or (limit is some(was) and was < need.minimum)
+  }
+}
