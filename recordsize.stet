@@ -6,7 +6,9 @@ pub module
 import ./core/bounds
 import ./core/causes
 import ./core/changes
-import ./core/nestings
+import ./core/minimums { minimums_fit }
+import ./core/needs { need_out_of_reach }
+import ./core/nestings { at_fewest_levels, levels_out_of_reach }
 import ./core/policies
 import ./core/promises
 import ./core/proposals
@@ -122,21 +124,21 @@ pub fn propose(
   claim if policy.nestings.is_empty() {
     succeeds
       == ((every stated in needs { promises.meets(schema, stated) })
-        and proposals.minimums_fit(schema, model, budget, needs))
+        and minimums_fit(schema, model, budget, needs))
   }
 
   // If nesting limits are named, their fewest levels count too. No other part of a policy does.
   claim succeeds
     == ((every stated in needs { promises.meets(schema, stated) })
-      and nestings.at_fewest_levels(schema, policy.nestings) returns shallowest
-      and proposals.need_out_of_reach(schema, shallowest, needs) is none
-      and nestings.levels_out_of_reach(schema, shallowest, policy.nestings) is none
-      and proposals.minimums_fit(shallowest, model, budget, needs))
+      and at_fewest_levels(schema, policy.nestings) returns shallowest
+      and need_out_of_reach(schema, shallowest, needs) is none
+      and levels_out_of_reach(schema, shallowest, policy.nestings) is none
+      and minimums_fit(shallowest, model, budget, needs))
 
   // The budget is only blamed if the minimums don't fit it.
   claim if fails :over_budget(_) | :unlimited_recursion(_) {
-    nestings.at_fewest_levels(schema, policy.nestings) returns shallowest
-      and not proposals.minimums_fit(shallowest, model, budget, needs)
+    at_fewest_levels(schema, policy.nestings) returns shallowest
+      and not minimums_fit(shallowest, model, budget, needs)
   }
 
   proposals.propose(schema, model, budget, needs, policy)

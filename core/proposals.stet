@@ -8,23 +8,24 @@
 part proofs/proposals
 
 import ../costs { CostModel }
-import ../shapes { Alphabet }
 import ./bounds { Bound, Whole }
 import ./causes { causes_in }
 import ./changes { Change, NestingChange, Proposal }
 import ./keys
+import ./minimums {
+  are_key_minimums, at_minimums, floor_for, has_key_needs, key_needs, minimums_fit,
+}
+import ./needs { check_need, need_out_of_reach }
 import ./nestings { at_fewest_levels, levels_out_of_reach }
 import ./outlines { Node, key_of }
 import ./policies { Need, Policy, Steps }
 import ./promises {
-  allows, always_fits, are_the_changes, are_the_nesting_changes, empties_nothing, has_room,
-  is_about, is_called_for, is_key_minimum, is_no_deeper, is_tightening, keeps_room, keeps_to_steps,
-  meets, meets_levels, only_lowers_named,
+  allows, always_fits, are_the_changes, are_the_nesting_changes, empties_nothing, is_about,
+  is_called_for, is_no_deeper, is_tightening, keeps_room, keeps_to_steps, meets, meets_levels,
+  only_lowers_named,
 }
 import ./refusals { Refusal }
-import ./reports { report_on }
 import ./schemas { Schema }
-import ./values { has_limit, is_in }
 import ./worst
 
 pub fn propose(
@@ -103,100 +104,6 @@ pub fn propose(
   proposal
 }
 
-fn check_need(schema: Schema, need: Need) fails Refusal {
-  claim succeeds == meets(schema, need)
-  claim if fails { fails :unknown_path(_) | :need_above_limit(_, _) }
-
-  var is_known = false
-  for at, node in schema.layout.nodes {
-    if not node.has_limit_at(need.path) { continue }
-    if most_allowed(schema, at) is some(most) and most < need.minimum {
-      fail :need_above_limit(need.path, most)
-    }
-
-    is_known = true
-  }
-
-  if not is_known { fail :unknown_path(need.path) }
-}
-
-// A node's limit, or for a map, the number of keys that it could be given if that's fewer.
-fn most_allowed(schema: Schema, at: Size) -> Whole? {
-  require at < schema.node_limits.size
-  claim every count: Whole { allows(schema, at, count) == (count <= (result else count)) }
-
-  (nodes, limits) = (schema.layout.nodes[..], schema.node_limits[..])
-  key = key_of(nodes, nodes[at]) else return limits[at]
-  count = keys.key_count(nodes[key].kind, limits[key] else Int.max_value()) else return limits[at]
-  min(limits[at] else count, count)
-}
-
-// The path of the first need above 0 that a valid record could use, but can't with fewer levels.
-pub fn need_out_of_reach(schema: Schema, shallowest: Schema, needs: [Need]) -> Text? {
-  claim if identical(shallowest, schema) { result is none }
-
-  if shallowest.max_levels() == schema.max_levels() { return none }
-
-  (before, after) = (limits_that_matter(schema), limits_that_matter(shallowest))
-  for need in needs {
-    if need.minimum == 0 { continue }
-
-    for at, node in schema.layout.nodes {
-      if before[at] and not after[at] and node.has_limit_at(need.path) { return need.path }
-    }
-  }
-
-  none
-}
-
-// A need for a map's entries is also a need for keys that are long enough to tell them apart.
-fn key_needs(schema: Schema, needs: [Need]) -> List<Need> {
-  claim every need in needs { has_key_needs(schema.layout.nodes, need, result) }
-  claim are_key_minimums(schema.layout.nodes, needs, result)
-
-  nodes = schema.layout.nodes
-  var implied = List<Need>()
-  for need in needs {
-    for node in nodes {
-      if not node.has_limit_at(need.path) { continue }
-
-      key = nodes[key_of(nodes, node) else continue]
-      :text(rule) = key.kind else continue
-      implied.push(Need { path: key.path, minimum: keys.shortest_length(rule, need.minimum) })
-    }
-  }
-
-  implied
-}
-
-// Whether the report on the schema would fit the budget, with every limit at its minimum.
-pub fn minimums_fit(schema: Schema, model: CostModel, budget: Whole, needs: [Need]) -> Bool {
-  claim if report_on(at_minimums(schema, needs), model) returns report {
-    result == report.fits(budget)
-  }
-
-  worst.size_bound(at_minimums(schema, needs), model).is_within(budget)
-}
-
-// Sets each limit as low as the needs let it go.
-fn at_minimums(schema: Schema, needs: [Need]) -> Schema {
-  claim is_tightening(schema, result)
-  claim every at, node in schema.layout.nodes {
-    if has_limit(node.kind) {
-      result.node_limits[at] is some(limit)
-        and is_called_for(schema.layout.nodes, needs, node, limit)
-    }
-  }
-
-  implied = key_needs(schema, needs)
-  node_limits = List.filled_by(schema.node_limits.size, at => {
-    (node, limit) = (schema.layout.nodes[at], schema.node_limits[at])
-    if node.kind.takes_limit() { some(floor_for(node, limit, needs, implied)) } else { limit }
-  })
-
-  Schema { ..schema, node_limits }
-}
-
 // Explains why a schema whose limits are all at their minimums doesn't fit.
 fn why_not(smallest: Schema, model: CostModel) -> Refusal {
   if causes_in(smallest).first() is some(cause) { return :unlimited_recursion(cause) }
@@ -227,7 +134,7 @@ fn ranges_for(schema: Schema, highest: Whole, needs: [Need], implied: [Need]) ->
     }
   }
 
-  matters = limits_that_matter(schema)
+  matters = schema.limits_that_matter()
   List.filled_by(schema.node_limits.size, at => {
     if matters[at] {
       some(range_for(schema.layout.nodes[at], schema.node_limits[at], highest, needs, implied))
@@ -245,57 +152,6 @@ fn range_for(node: Node, limit: Whole?, highest: Whole, needs: [Need], implied: 
 
   floor = floor_for(node, limit, needs, implied)
   Range { floor, ceiling: limit else max(highest, floor) }
-}
-
-// Only the user's own needs can let a field be emptied, and not those that they imply.
-fn floor_for(node: Node, limit: Whole?, needs: [Need], implied: [Need]) -> Whole {
-  own = stated_minimum(node, needs) else default_minimum(node)
-  floor = max(own, stated_minimum(node, implied) else 0)
-  min(floor, limit else floor)
-}
-
-// A limit that nobody stated a need for isn't cut below this, since less would remove its field.
-fn default_minimum(node: Node) -> Whole {
-  claim has_room(node.kind, result) and not has_room(node.kind, result - 1)
-
-  :text(rule) = node.kind else return 1
-  letter = shortest_letter(rule.alphabet)
-  if rule.unit is :characters { 1 } else { letter.utf8_size() }
-}
-
-fn shortest_letter(alphabet: Alphabet) -> Char {
-  claim is_in(alphabet, result)
-  claim every other: Char {
-    not is_in(alphabet, other) or result.utf8_size() <= other.utf8_size()
-  }
-
-  :only(listed) = alphabet else return 'a'
-  listed.char_list().min_by(letter => letter.utf8_size())
-    else panic("Schema.new refuses an empty alphabet")
-}
-
-fn stated_minimum(node: Node, needs: [Need]) -> Whole? {
-  claim every need in needs {
-    if is_about(need, node) { result is some(most) and most >= need.minimum }
-  }
-
-  claim if result is some(most) {
-    any need in needs { is_about(need, node) and most == need.minimum }
-  }
-
-  needs.filter(need => node.has_limit_at(need.path)).map(need => need.minimum).max()
-}
-
-// Whether some valid record has a character, a byte or an item that each node's limit counts.
-fn limits_that_matter(schema: Schema) -> List<Bool> {
-  var matters = List.filled(schema.node_limits.size, false)
-
-  // allow(slow-guard): it only checks the one starting state.
-  for state in schema.live_graph().reachable([0]) {
-    if schema.can_fill(state) { matters[schema.layout.states[state].node] = true }
-  }
-
-  matters
 }
 
 // The search numbers its limits: first one for each node, and then the nesting limits. At a tie,

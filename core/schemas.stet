@@ -156,6 +156,18 @@ internal fn Schema.can_fill(self, state: Size) -> Bool {
   if kind.makeup() is :repeated { not @live_children(state).is_empty() } else { kind.takes_limit() }
 }
 
+// Whether some valid record has a character, a byte or an item that each node's limit counts.
+internal fn Schema.limits_that_matter(self) -> List<Bool> {
+  var matters = List.filled(@node_limits.size, false)
+
+  // allow(slow-guard): it only checks the one starting state.
+  for state in @live_graph().reachable([0]) {
+    if @can_fill(state) { matters[@layout.states[state].node] = true }
+  }
+
+  matters
+}
+
 internal fn Schema.live_graph(self) -> Graph {
   graph_of(@layout.states.size, state => @live_children(state))
 }

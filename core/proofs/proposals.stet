@@ -1,24 +1,5 @@
 part of proposals
 
-// If a need is for a map whose keys are texts, `implied` asks for the length that those need.
-spec fn has_key_needs(nodes: [Node], need: Need, implied: [Need]) -> Bool {
-  every node in nodes {
-    if is_about(need, node)
-        and key_of(nodes, node) is some(key)
-        and nodes[key].kind is :text(rule) {
-      any other in implied {
-        other.path == nodes[key].path and keys.is_shortest(rule, need.minimum, other.minimum)
-      }
-    } else {
-      true
-    }
-  }
-}
-
-spec fn are_key_minimums(nodes: [Node], needs: [Need], implied: [Need]) -> Bool {
-  every need in implied { is_key_minimum(nodes, needs, need.path, need.minimum) }
-}
-
 spec fn Range.has(self, value: Int, steps: Steps) -> Bool {
   value == @floor or value == @ceiling or (@floor < value < @ceiling and steps.has(value))
 }
