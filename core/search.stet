@@ -1,9 +1,9 @@
 // Raises limits as far as a budget lets them go.
 //
-// Every limit starts at its minimum. Then a common level rises, like water, and lifts each limit
+// Every limit starts at its minimum. Then a common height rises, like water, and lifts each limit
 // that's below it. A limit stops at its old value, or where one more would break the budget, and
 // the others go on. So the largest limits are cut first, and none could be raised on its own. With
-// steps, a limit only moves when the level reaches a step or its old value.
+// steps, a limit only moves when the height reaches a step or its old value.
 
 part proofs/search
 
@@ -24,11 +24,11 @@ import ./worst
 // What a limit may be set to.
 pub data Range { floor: Whole, ceiling: Whole } where floor <= ceiling
 
-// The value of a limit when the search is at a level.
-fn Range.value_at(self, level: Whole, steps: Steps) -> Whole {
+// The value of a limit when the search is at a height.
+fn Range.value_at(self, height: Whole, steps: Steps) -> Whole {
   claim @has(result, steps)
 
-  if level >= @ceiling { @ceiling } else { max(@floor, steps.round_down(level)) }
+  if height >= @ceiling { @ceiling } else { max(@floor, steps.round_down(height)) }
 }
 
 // Returns each node's range, or none if it has no limit that could matter. A limit that's missing
@@ -77,8 +77,8 @@ pub data Search {
   ranges: List<Range?>,
 }
 
-// The level that each limit has risen to, and the schema that those give.
-data Draft { levels: List<Whole>, schema: Schema }
+// The height that each limit has risen to, and the schema that those give.
+data Draft { heights: List<Whole>, schema: Schema }
 
 pub fn Search.proposal(self) -> Proposal {
   proved require @is_ready()
@@ -176,21 +176,21 @@ fn Search.lowest_draft(self) -> Draft {
   proved require @is_ready()
   claim @offers(result.schema)
 
-  levels = List.filled(@ranges.size + @schema.layout.nestings.size, Whole(0))
-  Draft { schema: @schema_at(levels, @shallowest), levels }
+  heights = List.filled(@ranges.size + @schema.layout.nestings.size, Whole(0))
+  Draft { schema: @schema_at(heights, @shallowest), heights }
 }
 
 // Unrolling is slow, so this shares the layout of `nearby` if it has the same nesting limits.
-fn Search.schema_at(self, levels: [Whole], nearby: Schema) -> Schema {
+fn Search.schema_at(self, heights: [Whole], nearby: Schema) -> Schema {
   proved require @is_ready() and is_no_deeper(@schema, nearby)
   claim @offers(result)
 
   node_limits = List.filled_by(@schema.node_limits.size, at => {
-    if @ranges[at] is none { @schema.node_limits[at] } else { some(@value_of(at, levels[at])) }
+    if @ranges[at] is none { @schema.node_limits[at] } else { some(@value_of(at, heights[at])) }
   })
 
   max_levels = List.filled_by(@schema.layout.nestings.size, at => {
-    @value_of(@ranges.size + at, levels[@ranges.size + at])
+    @value_of(@ranges.size + at, heights[@ranges.size + at])
   })
 
   Schema { ..nearby, node_limits }.with_levels(max_levels)
@@ -203,69 +203,69 @@ fn Search.fits(self, schema: Schema) -> Bool {
   worst.size_bound(schema, @model).is_within(@budget)
 }
 
-// Sets some limits to a level, unless that would break the budget.
-fn Search.try_level(self, edit draft: Draft, limits: [Size], level: Whole) -> Bool {
+// Sets some limits to a height, unless that would break the budget.
+fn Search.try_height(self, edit draft: Draft, limits: [Size], height: Whole) -> Bool {
   proved require @could_propose(draft.schema)
   claim @could_propose(draft.schema)
 
   // Between one step and the next, there's nothing new to measure.
-  if limits.all(limit => @value_of(limit, level) == @value_of(limit, draft.levels[limit])) {
-    for limit in limits { draft.levels[limit] = level }
+  if limits.all(limit => @value_of(limit, height) == @value_of(limit, draft.heights[limit])) {
+    for limit in limits { draft.heights[limit] = height }
     return true
   }
 
-  var levels = copy draft.levels
-  for limit in limits { levels[limit] = level }
-  schema = @schema_at(levels, draft.schema)
+  var heights = copy draft.heights
+  for limit in limits { heights[limit] = height }
+  schema = @schema_at(heights, draft.schema)
   if not @fits(schema) { return false }
 
-  draft = Draft { levels, schema }
+  draft = Draft { heights, schema }
   true
 }
 
-// Each round stops at least one limit, since they didn't all fit one level higher.
+// Each round stops at least one limit, since they didn't all fit at the next height.
 fn Search.raise_all(self, edit draft: Draft) {
   proved require @could_propose(draft.schema)
   claim @could_propose(draft.schema)
 
   var rising = List
-    .filled_by(draft.levels.size, at => Size(at))
+    .filled_by(draft.heights.size, at => Size(at))
     .filter(at => at >= @ranges.size or @ranges[at] is not none)
   while not rising.is_empty() {
-    level = @raise_together(edit draft, rising)
-    rising.retain(limit => level < @range_of(limit).ceiling)
-    if not rising.is_empty() { rising = @raise_each(edit draft, rising, level + 1) }
+    height = @raise_together(edit draft, rising)
+    rising.retain(limit => height < @range_of(limit).ceiling)
+    if not rising.is_empty() { rising = @raise_each(edit draft, rising, height + 1) }
   }
 }
 
-// Sets each of these limits in turn to a level, unless that would break the budget, and returns the
-// ones that it set. A variant can have a round for each case, in which nearly all of them still
+// Sets each of these limits in turn to a height, unless that would break the budget, and returns
+// the ones that it set. A variant can have a round for each case, in which nearly all of them still
 // fit, so it tries as many at once as it can.
-fn Search.raise_each(self, edit draft: Draft, limits: [Size], level: Whole) -> List<Size> {
+fn Search.raise_each(self, edit draft: Draft, limits: [Size], height: Whole) -> List<Size> {
   proved require @could_propose(draft.schema)
   decreases limits.size
   claim @could_propose(draft.schema)
 
-  if @try_level(edit draft, limits, level) { return copy limits }
+  if @try_height(edit draft, limits, height) { return copy limits }
   if limits.size <= 1 { return [] }
 
   // Quarters find one limit that doesn't fit as quickly as halves do, and waste less if none fits.
   var raised = List<Size>()
   for quarter in limits.chunks(limits.size.ceil_div(4)) {
-    raised.append(@raise_each(edit draft, quarter, level))
+    raised.append(@raise_each(edit draft, quarter, height))
   }
 
   raised
 }
 
-// Finds the highest level at which these limits all fit, and leaves them there.
+// Finds the highest height at which these limits all fit, and leaves them there.
 fn Search.raise_together(self, edit draft: Draft, limits: [Size]) -> Whole {
   proved require @could_propose(draft.schema)
   claim @could_propose(draft.schema)
 
   var low: Whole = 0, high: Whole = 0
   for limit in limits {
-    low = max(low, draft.levels[limit])
+    low = max(low, draft.heights[limit])
     high = max(high, @range_of(limit).ceiling)
   }
 
@@ -273,7 +273,7 @@ fn Search.raise_together(self, edit draft: Draft, limits: [Size]) -> Whole {
   start = low
   while low < high {
     next = low + min(low - start + 1, (high - low).ceil_div(2))
-    if @try_level(edit draft, limits, next) { low = next } else { high = next - 1 }
+    if @try_height(edit draft, limits, next) { low = next } else { high = next - 1 }
   }
 
   low
@@ -298,11 +298,11 @@ fn Search.without_idle_limits(self, take tightened: Schema) -> Schema {
   tightened
 }
 
-fn Search.value_of(self, limit: Size, level: Whole) -> Whole {
+fn Search.value_of(self, limit: Size, height: Whole) -> Whole {
   if limit < @ranges.size {
-    @range_of(limit).value_at(level, @steps)
+    @range_of(limit).value_at(height, @steps)
   } else {
-    @range_of(limit).value_at(level, :every_value)
+    @range_of(limit).value_at(height, :every_value)
   }
 }
 
