@@ -6,6 +6,7 @@ import ../costs { CostModel }
 import ./bounds { Whole }
 import ./causes { causes_in }
 import ./changes { Proposal }
+import ./choices { choose, spare }
 import ./keys
 import ./minimums { at_minimums, has_key_needs, key_needs, minimums_fit }
 import ./needs { check_need, need_out_of_reach }
@@ -16,9 +17,10 @@ import ./promises {
   allows, always_fits, are_the_changes, are_the_nesting_changes, empties_nothing, is_about,
   is_tightening, keeps_to_steps, meets, meets_levels, only_lowers_named,
 }
+import ./ranges { nesting_ranges, node_ranges }
 import ./refusals { Refusal }
 import ./schemas { Schema }
-import ./search { Search, ranges_for }
+import ./search { Search }
 import ./worst
 
 pub fn propose(
@@ -81,13 +83,14 @@ pub fn propose(
   steps = Steps.of(policy)
 
   // A missing limit stops within the budget, since nothing longer fits unless its items are free.
-  ranges = ranges_for(schema, steps.round_down(budget), needs, implied)
-  var search = Search { schema, shallowest, model, budget, steps, ranges }
+  ranges = node_ranges(schema, steps.round_down(budget), needs, implied)
+    + nesting_ranges(schema, shallowest)
+  search = Search { schema, shallowest, model, budget, steps, ranges }
   var proposal = search.proposal()
-  if search.spare(proposal.changes, policy.allowance) { proposal = search.proposal() }
+  unspared = spare(search, proposal.changes, policy.allowance)
+  if unspared.ranges.size < search.ranges.size { proposal = unspared.proposal() }
   if policy.max_changes is some(most) and proposal.changes.size > most {
-    search.choose(proposal.changes, most)
-    proposal = search.proposal()
+    proposal = choose(unspared, proposal.changes, most).proposal()
   }
 
   prove every need in needs { meets(proposal.schema, need) } by {

@@ -9,75 +9,26 @@ part proofs/search
 
 import ../costs { CostModel }
 import ./bounds { Whole }
-import ./changes { Change, Proposal }
-import ./minimums { are_key_minimums, floor_for }
-import ./outlines { Node }
-import ./policies { Need, Steps }
-import ./promises {
-  always_fits, are_the_changes, are_the_nesting_changes, is_about, is_called_for, is_no_deeper,
-  keeps_room,
-}
+import ./changes { Proposal }
+import ./policies { Steps }
+import ./promises { always_fits, are_the_changes, are_the_nesting_changes, is_no_deeper }
+import ./ranges { Range, is_nesting_range }
 import ./savings { changes_between, nesting_changes_between }
 import ./schemas { Schema }
 import ./worst
 
-// What a limit may be set to.
-pub data Range { floor: Whole, ceiling: Whole } where floor <= ceiling
-
-// The value of a limit when the search is at a height.
-fn Range.value_at(self, height: Whole, steps: Steps) -> Whole {
-  claim @has(result, steps)
-
-  if height >= @ceiling { @ceiling } else { max(@floor, steps.round_down(height)) }
-}
-
-// Returns each node's range, or none if it has no limit that could matter. A limit that's missing
-// can go up to `highest`.
-pub fn ranges_for(schema: Schema, highest: Whole, needs: [Need], implied: [Need]) -> List<Range?> {
-  proved require are_key_minimums(schema.layout.nodes, needs, implied)
-  claim result.size == schema.node_limits.size
-  claim every at, found in result {
-    if found is some(range) {
-      is_allowed(range, schema.layout.nodes[at], schema.node_limits[at], needs + implied)
-        and keeps_room(schema.layout.nodes[at], schema.node_limits[at], range.floor, needs)
-        and is_called_for(schema.layout.nodes, needs, schema.layout.nodes[at], range.floor)
-        and (schema.node_limits[at] is not none or range.ceiling == max(highest, range.floor))
-    }
-  }
-
-  matters = schema.limits_that_matter()
-  List.filled_by(schema.node_limits.size, at => {
-    if matters[at] {
-      some(range_for(schema.layout.nodes[at], schema.node_limits[at], highest, needs, implied))
-    } else {
-      none
-    }
-  })
-}
-
-fn range_for(node: Node, limit: Whole?, highest: Whole, needs: [Need], implied: [Need]) -> Range {
-  claim is_allowed(result, node, limit, needs + implied)
-  claim keeps_room(node, limit, result.floor, needs)
-  claim result.floor == floor_for(node, limit, needs, implied)
-  claim limit is not none or result.ceiling == max(highest, result.floor)
-
-  floor = floor_for(node, limit, needs, implied)
-  Range { floor, ceiling: limit else max(highest, floor) }
-}
-
-// The search numbers its limits: first one for each node, and then the nesting limits. At a tie,
-// they go up in that order.
 pub data Search {
   schema: read Schema,
   // It has each nesting limit at its fewest levels.
   shallowest: read Schema,
   model: read CostModel,
   budget: Whole,
-  steps: Steps,
-  ranges: List<Range?>,
+  steps: read Steps,
+  // The limits that may move. At a tie, they go up in this order.
+  ranges: List<Range>,
 }
 
-// The height that each limit has risen to, and the schema that those give.
+// The height that each range's limit has risen to, and the schema that those give.
 data Draft { heights: List<Whole>, schema: Schema }
 
 pub fn Search.proposal(self) -> Proposal {
@@ -100,83 +51,28 @@ pub fn Search.proposal(self) -> Proposal {
   }
 }
 
-// Takes the limits that aren't worth cutting out of the search, so that they keep their old values.
-// Returns whether there were any.
-pub fn Search.spare(edit self, changes: [Change], allowance: Whole) -> Bool {
-  proved require @is_ready()
-  claim identical(self, Search { ..old self, ranges: @ranges }) and @is_ready()
-  claim every at, range in @ranges { range is none or range == (old @ranges)[at] }
+// The same search, with each length or count left at its old value unless its node may move.
+pub fn Search.moving_only(self, may_move: [Bool]) -> Search {
+  claim result.is_part_of(self)
 
-  var left = allowance, has_spared = false
-
-  // The changes are in order of path, and the sort is stable.
-  for change in changes.sorted_by(change => change.saving.rank()) {
-    :at_most(saving) = change.saving else break
-    if saving > left { break }
-    if change.from is none { continue }
-
-    at = @node_of(change)
-    if not @fits(@lowest_draft().schema.with_limit_at(at, change.from)) { continue }
-
-    @ranges[at] = none
-    left -= saving
-    has_spared = true
-  }
-
-  has_spared
-}
-
-// Takes every length and count out of the search, except the `most` whose changes save most. If the
-// budget is out of their reach, it tries each of the others in place of the last. If none will do,
-// it keeps the next in the ranking too, until the budget is in reach.
-pub fn Search.choose(edit self, changes: [Change], most: Whole) {
-  proved require @is_ready()
-  claim identical(self, Search { ..old self, ranges: @ranges }) and @is_ready()
-  claim every at, range in @ranges { range is none or range == (old @ranges)[at] }
-
-  // The changes are in order of path, and the sort is stable.
-  var ranked = copy changes
-  ranked.sort_with((a, b) => a.saving.rank() > b.saving.rank())
-
-  ranges = replace(edit @ranges, List.filled(@ranges.size, none))
-  for chosen, change in ranked {
-    if chosen + 1 == most and @choose_last(ranked[chosen..], ranges) { break }
-    if chosen >= most and @fits(@lowest_draft().schema) { break }
-
-    at = @node_of(change)
-    @ranges[at] = ranges[at]
+  Search {
+    ..self,
+    ranges: @ranges.filter(range => if range.limit is :node(at) { may_move[at] } else { true }),
   }
 }
 
-// Puts back the range of the first of these changes that brings the budget in reach. Returns
-// whether there was one.
-fn Search.choose_last(edit self, candidates: [Change], ranges: [Range?]) -> Bool {
+// Whether the budget is met with each limit that may move at its minimum.
+pub fn Search.can_fit(self) -> Bool {
   proved require @is_ready()
-  claim identical(self, Search { ..old self, ranges: @ranges }) and @is_ready()
-  claim every at, range in @ranges {
-    range is none or range == (old @ranges)[at] or (at < ranges.size and range == ranges[at])
-  }
 
-  for change in candidates {
-    at = @node_of(change)
-    @ranges[at] = ranges[at]
-    if @fits(@lowest_draft().schema) { return true }
-    @ranges[at] = none
-  }
-
-  false
-}
-
-fn Search.node_of(self, change: Change) -> Size {
-  @schema.layout.nodes.find_where(node => node.has_limit_at(change.path))
-    else panic("a change has the path of a limit")
+  @fits(@lowest_draft().schema)
 }
 
 fn Search.lowest_draft(self) -> Draft {
   proved require @is_ready()
   claim @offers(result.schema)
 
-  heights = List.filled(@ranges.size + @schema.layout.nestings.size, Whole(0))
+  heights = List.filled(@ranges.size, Whole(0))
   Draft { schema: @schema_at(heights, @shallowest), heights }
 }
 
@@ -185,13 +81,14 @@ fn Search.schema_at(self, heights: [Whole], nearby: Schema) -> Schema {
   proved require @is_ready() and is_no_deeper(@schema, nearby)
   claim @offers(result)
 
-  node_limits = List.filled_by(@schema.node_limits.size, at => {
-    if @ranges[at] is none { @schema.node_limits[at] } else { some(@value_of(at, heights[at])) }
-  })
-
-  max_levels = List.filled_by(@schema.layout.nestings.size, at => {
-    @value_of(@ranges.size + at, heights[@ranges.size + at])
-  })
+  var node_limits = copy @schema.node_limits, max_levels = @schema.max_levels()
+  for position, range in @ranges {
+    value = range.value_at(heights[position], @steps)
+    match range.limit {
+      :node(at) => node_limits[at] = value
+      :nesting(at) => max_levels[at] = value
+    }
+  }
 
   Schema { ..nearby, node_limits }.with_levels(max_levels)
     else panic("more than the fewest levels leave a valid record too")
@@ -203,7 +100,8 @@ fn Search.fits(self, schema: Schema) -> Bool {
   worst.size_bound(schema, @model).is_within(@budget)
 }
 
-// Sets some limits to a height, unless that would break the budget.
+// Sets some limits to a height, unless that would break the budget. Here and below, a limit is
+// given by its position in `ranges`.
 fn Search.try_height(self, edit draft: Draft, limits: [Size], height: Whole) -> Bool {
   proved require @could_propose(draft.schema)
   claim @could_propose(draft.schema)
@@ -228,12 +126,10 @@ fn Search.raise_all(self, edit draft: Draft) {
   proved require @could_propose(draft.schema)
   claim @could_propose(draft.schema)
 
-  var rising = List
-    .filled_by(draft.heights.size, at => Size(at))
-    .filter(at => at >= @ranges.size or @ranges[at] is not none)
+  var rising = List.filled_by(@ranges.size, position => Size(position))
   while not rising.is_empty() {
     height = @raise_together(edit draft, rising)
-    rising.retain(limit => height < @range_of(limit).ceiling)
+    rising.retain(limit => height < @ranges[limit].ceiling)
     if not rising.is_empty() { rising = @raise_each(edit draft, rising, height + 1) }
   }
 }
@@ -258,7 +154,7 @@ fn Search.raise_each(self, edit draft: Draft, limits: [Size], height: Whole) -> 
   raised
 }
 
-// Finds the highest height at which these limits all fit, and leaves them there.
+// Finds the greatest height at which these limits all fit, and leaves them there.
 fn Search.raise_together(self, edit draft: Draft, limits: [Size]) -> Whole {
   proved require @could_propose(draft.schema)
   claim @could_propose(draft.schema)
@@ -266,7 +162,7 @@ fn Search.raise_together(self, edit draft: Draft, limits: [Size]) -> Whole {
   var low: Whole = 0, high: Whole = 0
   for limit in limits {
     low = max(low, draft.heights[limit])
-    high = max(high, @range_of(limit).ceiling)
+    high = max(high, @ranges[limit].ceiling)
   }
 
   // After the first round it's usually close, so the jumps start small, and double until one fails.
@@ -285,8 +181,8 @@ fn Search.without_idle_limits(self, take tightened: Schema) -> Schema {
   proved require @could_propose(tightened)
   claim @could_propose(result)
 
-  for at, found in @ranges {
-    range = found else continue
+  for range in @ranges {
+    :node(at) = range.limit else continue
     if @schema.node_limits[at] is not none or tightened.node_limits[at] != range.ceiling {
       continue
     }
@@ -299,21 +195,5 @@ fn Search.without_idle_limits(self, take tightened: Schema) -> Schema {
 }
 
 fn Search.value_of(self, limit: Size, height: Whole) -> Whole {
-  if limit < @ranges.size {
-    @range_of(limit).value_at(height, @steps)
-  } else {
-    @range_of(limit).value_at(height, :every_value)
-  }
-}
-
-fn Search.range_of(self, limit: Size) -> Range {
-  if limit < @ranges.size {
-    return @ranges[limit] else panic("only nodes that have a range are raised")
-  }
-
-  at = limit - @ranges.size
-  Range {
-    floor: @shallowest.layout.nestings[at].max_levels,
-    ceiling: @schema.layout.nestings[at].max_levels,
-  }
+  @ranges[limit].value_at(height, @steps)
 }
