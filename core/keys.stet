@@ -8,13 +8,13 @@ import ./outlines { Kind, Node, key_of }
 import ./values { Value, are_same_key, is_in, is_of_kind, is_valid, is_within_limit, units_in }
 
 // The most characters, bytes, items or entries that a node's value can have. That's its limit,
-// unless it's a map that runs out of keys first.
-pub fn capacity(nodes: [Node], limits: [Whole?], at: Size) -> Whole? {
+// unless it's a map that runs out of keys first. `longest_key` stands in for a key's missing limit.
+pub fn capacity(nodes: [Node], limits: [Whole?], at: Size, longest_key: Whole? = none) -> Whole? {
   require at < nodes.size, limits.size == nodes.size
-  claim is_capacity(nodes, limits, at, result)
+  claim if longest_key is none { is_capacity(nodes, limits, at, result) }
 
   key = key_of(nodes, nodes[at]) else return limits[at]
-  keys = key_count(nodes[key].kind, limits[key]) else return limits[at]
+  keys = key_count(nodes[key].kind, limits[key] else longest_key) else return limits[at]
   min(limits[at] else keys, keys)
 }
 

@@ -1,8 +1,7 @@
 // Checks that a schema can give a designer the lengths and counts that they need.
 
 import ./bounds { Whole }
-import ./keys
-import ./outlines { key_of }
+import ./keys { capacity }
 import ./policies { Need }
 import ./promises { allows, meets }
 import ./refusals { Refusal }
@@ -25,15 +24,13 @@ pub fn check_need(schema: Schema, need: Need) fails Refusal {
   if not is_known { fail :unknown_path(need.path) }
 }
 
-// A node's limit, or for a map, the number of keys that it could be given if that's fewer.
+// The largest need that a node can meet. A key with no limit has endless values, but a proposal has
+// to give it one, and no limit is above the largest Int.
 fn most_allowed(schema: Schema, at: Size) -> Whole? {
   require at < schema.node_limits.size
   claim every count: Whole { allows(schema, at, count) == (count <= (result else count)) }
 
-  (nodes, limits) = (schema.layout.nodes[..], schema.node_limits[..])
-  key = key_of(nodes, nodes[at]) else return limits[at]
-  count = keys.key_count(nodes[key].kind, limits[key] else Int.max_value()) else return limits[at]
-  min(limits[at] else count, count)
+  capacity(schema.layout.nodes, schema.node_limits, at, longest_key: Int.max_value())
 }
 
 // The path of the first need above 0 that a valid record could use, but can't with fewer levels.

@@ -83,9 +83,7 @@ pub fn levels_out_of_reach(
 // For each nesting limit, the most of its levels that a valid record can have.
 fn usable_levels(schema: Schema) -> List<Whole> {
   var most = List.filled(schema.layout.nestings.size, Whole(0))
-
-  // allow(slow-guard): it only checks the one starting state.
-  for state in schema.live_graph().reachable([0]) {
+  for state in schema.reachable_states() {
     if schema.layout.node_of(state).kind is not :definition(_) { continue }
 
     in_use = schema.layout.levels_in(state) else panic("a live state is within every limit")

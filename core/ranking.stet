@@ -66,9 +66,7 @@ fn Sizes.new(schema: Schema, model: CostModel, table: [Worst?]) -> Sizes {
   if sizes.bound_of(0) is not :overflow { return sizes }
 
   sizes.overflows = List.filled(table.size, none)
-
-  // allow(slow-guard): it only checks the one starting state.
-  for state in schema.live_graph().postorder([0]) {
+  for state in schema.reachable_states() {
     if sizes.bound_of(state) is :overflow { sizes.overflows[state] = sizes.measure(model, state) }
   }
 

@@ -159,9 +159,7 @@ internal fn Schema.can_fill(self, state: Size) -> Bool {
 // Whether some valid record has a character, a byte or an item that each node's limit counts.
 internal fn Schema.limits_that_matter(self) -> List<Bool> {
   var matters = List.filled(@node_limits.size, false)
-
-  // allow(slow-guard): it only checks the one starting state.
-  for state in @live_graph().reachable([0]) {
+  for state in @reachable_states() {
     if @can_fill(state) { matters[@layout.states[state].node] = true }
   }
 
@@ -170,6 +168,13 @@ internal fn Schema.limits_that_matter(self) -> List<Bool> {
 
 internal fn Schema.live_graph(self) -> Graph {
   graph_of(@layout.states.size, state => @live_children(state))
+}
+
+// The states that some valid record has a value of, with children before their parents unless a
+// record can go around them.
+internal fn Schema.reachable_states(self) -> List<u32> {
+  // allow(slow-guard): it only checks the one starting state.
+  @live_graph().postorder([0])
 }
 
 // All the states, with live children before their parents unless a record can go around them.

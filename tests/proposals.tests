@@ -95,6 +95,13 @@ test "a map can't be needed to have more entries than it has keys" {
     == "T needs more than the 10 that the schema allows"
 }
 
+test "a need for entries counts keys that have no limit as if they had the largest" {
+  euros = Schema.new([define("T", map(text(none, :utf8_bytes, :only("€")), null()))])
+  most = Int.max_value() / 3 + 1
+  expect proposed(euros, 1000, [need("T", most + 1)])
+    == "T needs more than the {most} that the schema allows"
+}
+
 test "a refusal gives its size as a bound, since no record may be that large" {
   // The largest record has 7,900 bytes, but every key is counted as "1000".
   digits = Schema.new([define("T", map(integer(0, 1000), integer(0, 9)))])
