@@ -1,10 +1,11 @@
 // Splits the size of the largest record among the paths that it's spent on.
 
+import graph { Graph }
 import ../costs { CostModel }
 import ./amounts { Precise }
 import ./bounds { Bound }
 import ./pricing
-import ./schemas { Schema, graph_of }
+import ./schemas { Schema }
 import ./worst { Worst }
 
 pub data Share {
@@ -20,7 +21,10 @@ pub data Share {
 pub fn rank(schema: Schema, model: CostModel, table: [Worst?]) -> List<Share> {
   layout = schema.layout
   sizes = Sizes.new(schema, model, table)
-  holds = graph_of(layout.states.size, state => sizes.largest_parts(state))
+  holds = Graph.filled_by(layout.states.size, (edit edges, state) => {
+    for part in sizes.largest_parts(state) { edges.add(part) }
+  })
+
   var occurrences = List.filled(layout.states.size, Bound.at_most(0)), shares = Map<Text, Share>()
   occurrences[0] = :at_most(1)
   share_for(edit shares, layout.node_of(0).path).occurrences = :at_most(1)
@@ -31,13 +35,10 @@ pub fn rank(schema: Schema, model: CostModel, table: [Worst?]) -> List<Share> {
     if sizes.has_vast_cases(state) { return [] }
 
     node = layout.node_of(state)
-    contents = sizes.contents_of(state)
-    own_size = sizes.overflow_at(state)?.own_size
-      else pricing.own_size(model, node.kind, contents.count, contents.worst.size)
     edit share = share_for(edit shares, node.path)
-    share.bytes = share.bytes.plus(occurrences[state].times(own_size))
+    share.bytes = share.bytes.plus(occurrences[state].times(sizes.largest[state].own_size))
 
-    copies = if node.kind.makeup() is :repeated { contents.count } else { Bound.at_most(1) }
+    copies = if node.kind.makeup() is :repeated { sizes.count_in(state) } else { Bound.at_most(1) }
     added = occurrences[state].times(copies)
     for child in holds.successors(state) {
       occurrences[child] = occurrences[child].plus(added)
@@ -54,76 +55,86 @@ pub fn rank(schema: Schema, model: CostModel, table: [Worst?]) -> List<Share> {
   ranked
 }
 
-// The size of each state's largest value. The table can't tell one overflow from another, so the
-// states that overflow are measured again.
-type Sizes { schema: read Schema, table: [Worst?], overflows: List<Overflow?> = [] }
+// The size of a state's largest value. `own_size` leaves out its parts.
+data Largest { size: Precise, own_size: Bound }
 
-// `own_size` leaves out the value's parts.
-data Overflow { size: Precise, own_size: Bound }
+// `largest` has an entry for every state, but only those that a record can reach are all measured.
+type Sizes { schema: read Schema, table: [Worst?], largest: List<Largest> }
 
+// The table can't tell one overflow from another. So a size that it has no number for starts as
+// vast, and is measured again once its parts have been.
 fn Sizes.new(schema: Schema, model: CostModel, table: [Worst?]) -> Sizes {
-  var sizes = Sizes { schema, table }
-  if sizes.bound_of(0) is not :overflow { return sizes }
+  largest = List.filled_by(table.size, state => {
+    from_table(schema, table, state) else Largest { size: :vast, own_size: :overflow }
+  })
 
-  sizes.overflows = List.filled(table.size, none)
+  var sizes = Sizes { schema, table, largest }
+
+  // If the record doesn't overflow, neither does anything in it.
+  if not sizes.is_vast(0) { return sizes }
+
   for state in schema.reachable_states() {
-    if sizes.bound_of(state) is :overflow { sizes.overflows[state] = sizes.measure(model, state) }
+    if sizes.is_vast(state) { sizes.largest[state] = sizes.measure(model, state) }
   }
 
   sizes
 }
 
-fn Sizes.measure(self, model: CostModel, state: Size) -> Overflow {
-  (kind, count) = (@schema.layout.node_of(state).kind, @contents_of(state).count)
+fn from_table(schema: Schema, table: [Worst?], state: Size) -> Largest? {
+  :at_most(size) = (try table[state]).size else return none
+  contents = try worst.contents_of(schema, table, state)
+  :at_most(inside) = contents.worst.size else panic("a value is no smaller than its parts")
+  Largest { size: :small(size), own_size: :at_most(size - inside) }
+}
+
+fn Sizes.measure(self, model: CostModel, state: Size) -> Largest {
+  (kind, count) = (@schema.layout.node_of(state).kind, @count_in(state))
   var contents = Precise.of(0)
-  for child in @largest_parts(state) { contents = contents.plus(@size_of(child)) }
+  for child in @largest_parts(state) { contents = contents.plus(@largest[child].size) }
   if kind.makeup() is :repeated { contents = contents.repeated(count) }
 
   own_size = pricing.own_size(model, kind, count, contents)
-  Overflow { size: contents.plus(own_size), own_size: own_size.bound() }
+  Largest { size: contents.plus(own_size), own_size: own_size.bound() }
 }
 
-// The children that the largest value of a state has. Of equally large cases, it has the first.
-fn Sizes.largest_parts(self, state: Size) -> List<Size> {
-  children = @schema.live_children(state)
-  if @schema.layout.node_of(state).kind.makeup() is :each_child { return children }
-
-  var largest = children.first() else return []
-  for child in children {
-    if @is_larger(child, largest) { largest = child }
+// The children that the largest value of a state has.
+fn Sizes.largest_parts(self, state: Size) -> [Size] {
+  children = @schema.layout.children_of(state)
+  match @schema.layout.node_of(state).kind.makeup() {
+    :each_child => children
+    :one_child if @largest_case(children) is some(at) => children[at..at + 1]
+    :repeated if @schema.can_fill(state) => children
+    else => []
   }
-
-  [largest]
 }
 
-fn Sizes.is_larger(self, state: Size, other: Size) -> Bool {
-  if @overflow_at(state) is some(a) and @overflow_at(other) is some(b) {
-    a.size.is_more_than(b.size)
-  } else {
-    @bound_of(state).rank() > @bound_of(other).rank()
+// The position of the largest case that has a valid value, or of the first if several tie.
+fn Sizes.largest_case(self, cases: [Size]) -> Size? {
+  var best: Size? = none
+  for at, case in cases {
+    if not @schema.layout.is_possible[case] { continue }
+    if best is some(other) and not @largest[case].size.is_more_than(@largest[cases[other]].size) {
+      continue
+    }
+
+    best = at
   }
+
+  best
 }
 
 // Whether a state has several cases that are too large to tell apart.
 fn Sizes.has_vast_cases(self, state: Size) -> Bool {
-  @schema.layout.node_of(state).kind.makeup() is :one_child
-    and @schema.layout.children_of(state).count(child => @overflow_at(child)?.size is some(:vast))
-      > 1
+  @is_vast(state)
+    and @schema.layout.node_of(state).kind.makeup() is :one_child
+    and @schema.live_children(state).count(child => @is_vast(child)) > 1
 }
 
-fn Sizes.size_of(self, state: Size) -> Precise {
-  if @bound_of(state) is :at_most(n) { return Precise.of(n) }
-  @overflow_at(state)?.size else panic("a state is measured before those that hold it")
-}
+fn Sizes.is_vast(self, state: Size) -> Bool { @largest[state].size is :vast }
 
-fn Sizes.overflow_at(self, state: Size) -> read Overflow? {
-  if @overflows.is_empty() { none } else { @overflows[state] }
-}
-
-fn Sizes.bound_of(self, state: Size) -> Bound { (@table[state] else panic("it's live")).size }
-
-fn Sizes.contents_of(self, state: Size) -> worst.Contents {
-  worst.contents_of(@schema, @table, state) else panic("only live states are held")
+// How many characters, bytes or parts the largest value of a state has.
+fn Sizes.count_in(self, state: Size) -> Bound {
+  worst.contents_of(@schema, @table, state)?.count else panic("only live states are held")
 }
 
 fn share_for(edit shares: Map<Text, Share>, path: Str) -> edit Share {

@@ -147,7 +147,10 @@ internal fn Schema.limit_of(self, state: Size) -> Whole? {
 // The children that a valid value of this state can really hold.
 internal fn Schema.live_children(self, state: Size) -> List<Size> {
   if not @layout.is_possible[state] or @limit_of(state) == 0 { return [] }
-  @layout.children_of(state).filter(child => @layout.is_possible[child])
+
+  var live = copy @layout.children_of(state)
+  live.retain(child => @layout.is_possible[child])
+  live
 }
 
 // Whether a valid value of this state can have something that its length or count limit counts.
@@ -167,7 +170,9 @@ internal fn Schema.limits_that_matter(self) -> List<Bool> {
 }
 
 internal fn Schema.live_graph(self) -> Graph {
-  graph_of(@layout.states.size, state => @live_children(state))
+  Graph.filled_by(@layout.states.size, (edit edges, state) => {
+    for child in @live_children(state) { edges.add(child) }
+  })
 }
 
 // The states that some valid record has a value of, with children before their parents unless a
@@ -181,12 +186,6 @@ internal fn Schema.reachable_states(self) -> List<u32> {
 internal fn Schema.live_order(self) -> List<u32> {
   // allow(slow-guard): the search visits every state anyway.
   @live_graph().postorder(List.filled_by(@layout.states.size, state => state))
-}
-
-internal fn graph_of(state_count: Size, children_of: fn(Size) -> List<Size>) -> Graph {
-  Graph.filled_by(state_count, (edit edges, state) => {
-    for child in children_of(state) { edges.add(child) }
-  })
 }
 
 // Whether this schema has exactly these definitions and nesting limits.
