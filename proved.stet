@@ -55,14 +55,20 @@ pub proof fn no_record_is_over_budget_after_the_changes(
 
 // Whether there's a proposal doesn't depend on a policy's steps, its allowance or its number of
 // changes.
-pub proof fn steps_and_sparing_never_cause_a_refusal(
+pub proof fn steps_sparing_and_max_changes_never_cause_or_lift_a_refusal(
   schema: Schema,
   model: CostModel,
   budget: Whole,
   needs: [Need],
   policy: Policy,
 ) {
-  claim if propose(schema, model, budget, needs, Policy { nestings: policy.nestings }) returns _ {
+  spec plain = Policy { nestings: policy.nestings }
+
+  claim if propose(schema, model, budget, needs, plain) returns _ {
     not (propose(schema, model, budget, needs, policy) fails _)
+  }
+
+  claim if propose(schema, model, budget, needs, plain) fails _ {
+    not (propose(schema, model, budget, needs, policy) returns _)
   }
 }
