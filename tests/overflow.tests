@@ -5,13 +5,9 @@ import random
 import recordsize { Bound, Report, Schema, Share }
 import ../costs { CostModel, Frame }
 import ../shapes {
-  Definition, Nesting, Shape, bytes, case, define, field, list, map, named, nesting, record, text,
-  variant,
+  Shape, bytes, case, define, field, list, map, named, nesting, record, text, variant,
 }
-
-fn report_on(definitions: [Definition], nestings: [Nesting] = []) -> Report {
-  recordsize.analyze(Schema.new(definitions, nestings), costs.json())
-}
+import ./examples { report_in_json }
 
 fn share(path: Str, bytes: Bound, occurrences: Bound) -> Share {
   Share { path, bytes, occurrences }
@@ -22,7 +18,7 @@ test "of two cases that overflow, the larger is ranked, whichever is declared fi
   object = case("object", map(text(64), named("Value"), 1000))
   (first, second) = each((array, object), (object, array))
   value = variant([case("text", text(100)), first, second])
-  report = report_on([define("Value", value)], [nesting(["Value"], 7)])
+  report = report_in_json([define("Value", value)], [nesting(["Value"], 7)])
   expect (report.size, report.depth) == (:overflow, :at_most(14))
   expect report.ranking == [
     share("Value.object[key]", :overflow, :at_most(1_001_001_001_001_001_000)),
@@ -45,7 +41,7 @@ fn event(comment_levels: Size, folder_levels: Size) -> Report {
     ])),
   ]
 
-  report_on(types, [nesting(["Comment"], comment_levels), nesting(["Folder"], folder_levels)])
+  report_in_json(types, [nesting(["Comment"], comment_levels), nesting(["Folder"], folder_levels)])
 }
 
 test "the fields that are most responsible are ranked" {
@@ -260,7 +256,7 @@ test "each share is what the largest record spends on its path, however large" (
     levels = 1 + rng.below(4)
     tally = largest(root, levels, named("T"), "") else continue
 
-    report = report_on([define("T", root)], [nesting(["T"], levels)])
+    report = report_in_json([define("T", root)], [nesting(["T"], levels)])
     expect report.size == as_bound(tally.size())
     expect report.ranking == if tally.has_vast_choice { [] } else { tally.ranking() }
   }

@@ -1,21 +1,17 @@
-import recordsize { Bound, Report, Schema, Share }
+import recordsize { Bound, Share }
 import ../costs
 import ../shapes {
-  Definition, Nesting, boolean, bytes, case, define, field, list, named, nesting, null, record,
-  text, variant,
+  boolean, bytes, case, define, field, list, named, nesting, null, record, text, variant,
 }
 import ./builders { Search, model_of }
 import ./encoders { Format, Value }
+import ./examples { report_in_json }
 import ./samples
-
-fn report_on(definitions: [Definition], nestings: [Nesting] = []) -> Report {
-  recordsize.analyze(Schema.new(definitions, nestings), costs.json())
-}
 
 test "a field's share has its name and its value, each time that it occurs" {
   order = record([field("lines", list(named("Line"), 10)), field("gift", named("Line"))])
   line = record([field("sku", text(4)), field("paid", boolean())])
-  expect "{report_on([define("Order", order), define("Line", line)])}" == """
+  expect "{report_in_json([define("Order", order), define("Line", line)])}" == """
     size in bytes: 546
     depth: 3
       Line.sku: 352 (x11)
@@ -29,25 +25,25 @@ test "a field's share has its name and its value, each time that it occurs" {
 
 test "only the largest case has a share, or the first of several that tie" {
   choice = variant([case("a", null()), case("b", bytes(30)), case("c", bytes(30))])
-  expect report_on([define("T", choice)]).ranking.map(share => share.path) == ["T.b"]
+  expect report_in_json([define("T", choice)]).ranking.map(share => share.path) == ["T.b"]
 }
 
 test "the levels of a recursive type are added together" {
   tree = record([field("id", null()), field("kids", list(named("Tree"), 3))])
-  ranking = report_on([define("Tree", tree)], [nesting(["Tree"], 3)]).ranking
+  ranking = report_in_json([define("Tree", tree)], [nesting(["Tree"], 3)]).ranking
   id = ranking.first_where(share => share.path == "Tree.id") else panic("it has a share")
   expect (id.occurrences, id.bytes) == (:at_most(1 + 3 + 9), :at_most(13 * `"id":null`.size))
 }
 
 test "a field that overflows comes first" {
   fields = record([field("a", text(1 << 60)), field("b", text(1 << 62)), field("c", null())])
-  ranking = report_on([define("T", fields)]).ranking
+  ranking = report_in_json([define("T", fields)]).ranking
   expect ranking.map(share => share.path) == ["T.b", "T.a", "T.c", "T"]
   expect ranking[0].bytes == :overflow
 }
 
 test "an unbounded report has its causes in place of a ranking" {
-  expect "{report_on([define("T", list(null()))])}" == """
+  expect "{report_in_json([define("T", list(null()))])}" == """
     size in bytes: unbounded
     depth: 1
       T has no maximum count
