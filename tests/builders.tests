@@ -41,7 +41,7 @@ fn packed_model() -> CostModel {
 pub check RealRecord { pub sample: Sample, pub format: Format, pub value: Value }
 
 pub fn largest_record(sample: Sample, format: Format) -> RealRecord {
-  value = Search { sample, goal: :largest(format), stand_in: 1 }.record()
+  value = RecordMaker { sample, goal: :largest(format), stand_in: 1 }.record()
   RealRecord { sample, format, value }
 }
 
@@ -50,19 +50,21 @@ pub type Goal = largest(Format) | deepest
 // `stand_in` is used wherever a limit is missing. A map always has different keys, and only as many
 // entries as those allow. With `pads_keys`, each is then swapped for the largest one, which is how
 // the bound counts them.
-pub data Search { sample: Sample, goal: Goal, stand_in: Size, pads_keys: Bool = false }
+pub data RecordMaker { sample: Sample, goal: Goal, stand_in: Size, pads_keys: Bool = false }
 
-fn Search.best(self, candidates: [Value]) -> Value? {
+fn RecordMaker.best(self, candidates: [Value]) -> Value? {
   candidates.max_by(value => match @goal {
     :largest(format) => format.encode(value).size
     :deepest => value.depth()
   })
 }
 
-pub fn Search.record(self) -> Value { @value(:named("A"), []) else panic("a sample has a record") }
+pub fn RecordMaker.record(self) -> Value {
+  @value(:named("A"), []) else panic("a sample has a record")
+}
 
 // `around` has the names of the types that this value is inside.
-pub fn Search.value(self, shape: Shape, around: [Text]) -> Value? {
+pub fn RecordMaker.value(self, shape: Shape, around: [Text]) -> Value? {
   match shape {
     :null => Value.null
     :boolean => @best([:boolean(true), :boolean(false)])
@@ -104,11 +106,11 @@ pub fn Search.value(self, shape: Shape, around: [Text]) -> Value? {
   }
 }
 
-fn Search.items(self, item: Shape, count: Int, around: [Text]) -> List<Value> {
+fn RecordMaker.items(self, item: Shape, count: Int, around: [Text]) -> List<Value> {
   if count > 0 and @value(item, around) is some(value) { List.filled(count, value) } else { [] }
 }
 
-fn Search.entries(
+fn RecordMaker.entries(
   self,
   key: Shape,
   item: Shape,

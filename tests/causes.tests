@@ -78,10 +78,14 @@ data Suspect { path: Text, reason: Reason }
 const endless_uses = 8
 const longest_branch = 40
 
-type Search { sample: Sample, suspect: Suspect, known: Map<(Text, List<Int>, Int), Int?> = Map() }
+type GrowthFinder {
+  sample: Sample,
+  suspect: Suspect,
+  known: Map<(Text, List<Int>, Int), Int?> = Map(),
+}
 
 // Returns none if the shape has no valid value here.
-fn Search.uses(edit self, shape: Shape, path: Str, around: [Text]) -> Int? {
+fn GrowthFinder.uses(edit self, shape: Shape, path: Str, around: [Text]) -> Int? {
   match shape {
     :text(_, none) | :bytes(none) => @score(path, :no_max_length)
     :optional(inner) => @uses(inner, path, around) else 0
@@ -111,7 +115,7 @@ fn Search.uses(edit self, shape: Shape, path: Str, around: [Text]) -> Int? {
   }
 }
 
-fn Search.uses_in_type(edit self, name: Str, around: [Text]) -> Int? {
+fn GrowthFinder.uses_in_type(edit self, name: Str, around: [Text]) -> Int? {
   if around.size >= longest_branch or @sample.is_too_deep(around, name) { return none }
 
   levels = @sample.nestings.map(limit => Int(around.count(outer => limit.types.has(outer))))
@@ -123,24 +127,24 @@ fn Search.uses_in_type(edit self, name: Str, around: [Text]) -> Int? {
   uses
 }
 
-fn Search.score(self, path: Str, reason: Reason) -> Int {
+fn GrowthFinder.score(self, path: Str, reason: Reason) -> Int {
   if @suspect == Suspect { path, reason } { 1 } else { 0 }
 }
 
 // Whether a value of this shape can grow without end at the suspect place.
-fn Search.can_grow(edit self, shape: Shape, path: Str, around: [Text]) -> Bool {
+fn GrowthFinder.can_grow(edit self, shape: Shape, path: Str, around: [Text]) -> Bool {
   (@uses(shape, path, around) else 0)
     >= if @suspect.reason is :recursion(_) { endless_uses } else { 1 }
 }
 
 fn is_responsible(sample: Sample, suspect: Suspect) -> Bool {
-  var search = Search { sample, suspect }
-  search.can_grow(sample.shape_of("A"), "A", ["A"])
+  var finder = GrowthFinder { sample, suspect }
+  finder.can_grow(sample.shape_of("A"), "A", ["A"])
 }
 
 // Whether following the rest of a route leads from this shape to the suspect place, by a way that a
 // valid record can take.
-fn Search.leads_there(edit self, shape: Shape, path: Str, around: [Text], rest: Str) -> Bool {
+fn GrowthFinder.leads_there(edit self, shape: Shape, path: Str, around: [Text], rest: Str) -> Bool {
   if not @can_grow(shape, path, around) { return false }
   if rest.is_empty() and path == @suspect.path { return true }
 
@@ -163,9 +167,9 @@ fn Search.leads_there(edit self, shape: Shape, path: Str, around: [Text], rest: 
 }
 
 fn has_real_route(sample: Sample, cause: Cause) -> Bool {
-  var search = Search { sample, suspect: Suspect { path: cause.path, reason: cause.reason } }
+  var finder = GrowthFinder { sample, suspect: Suspect { path: cause.path, reason: cause.reason } }
   cause.route.strip_prefix("A") is some(rest)
-    and search.leads_there(sample.shape_of("A"), "A", ["A"], rest)
+    and finder.leads_there(sample.shape_of("A"), "A", ["A"], rest)
 }
 
 fn suspects_in(shape: Shape, path: Str) -> List<Suspect> {

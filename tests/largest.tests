@@ -2,7 +2,7 @@
 
 import recordsize
 import ../shapes { Shape, TextRule }
-import ./builders { Search, model_of }
+import ./builders { RecordMaker, model_of }
 import ./encoders { Format }
 import ./samples { Sample }
 
@@ -38,10 +38,10 @@ test "a bound is exactly the size and depth of the worst record" (seed: u64) {
 
       // If a missing limit had mattered, these two would differ.
       for stand_in in [1, 2] {
-        search = Search { sample, goal: :largest(format), stand_in }
-        expect not report.fits(format.encode(search.record()).size - 1)
+        maker = RecordMaker { sample, goal: :largest(format), stand_in }
+        expect not report.fits(format.encode(maker.record()).size - 1)
 
-        size = format.encode(Search { ..search, pads_keys: true }.record()).size
+        size = format.encode(RecordMaker { ..maker, pads_keys: true }.record()).size
         if format is :ascii_json and sample.definitions.any(named => has_spare_bytes(named.shape)) {
           expect not report.fits(size - 1)
         } else {
@@ -49,7 +49,7 @@ test "a bound is exactly the size and depth of the worst record" (seed: u64) {
         }
 
         expect report.depth
-          == :at_most(Search { sample, goal: :deepest, stand_in }.record().depth())
+          == :at_most(RecordMaker { sample, goal: :deepest, stand_in }.record().depth())
       }
     }
   }
@@ -100,13 +100,13 @@ test "integers are exact on both sides of each power of two" {
 const counts: List<Size> = [15, 16, 23, 24, 128, 129, 255, 256, 65_535, 65_536]
 
 fn expect_exact(shape: Shape, format: Format) {
-  search = Search {
+  maker = RecordMaker {
     sample: Sample { definitions: [], nestings: [] },
     goal: :largest(format),
     stand_in: 0,
   }
 
-  expect search.value(shape, []).map(value => format.encode(value).size) == bound_on(shape, format)
+  expect maker.value(shape, []).map(value => format.encode(value).size) == bound_on(shape, format)
 }
 
 test "lengths and counts are exact on both sides of each wider head" {

@@ -1,12 +1,10 @@
-import random
-import recordsize { Need, Refusal, Schema, need }
+// Proposals and refusals with no policy, on cases that were worked out by hand.
+
+import recordsize { Need, Schema, need }
 import ../costs { CostModel, Whole }
 import ../shapes {
-  Shape, bytes, case, define, field, integer, list, map, named, nesting, null, record, text,
-  variant,
+  bytes, case, define, field, integer, list, map, named, nesting, null, record, text, variant,
 }
-import ./keys
-import ./samples { Sample }
 
 // In CBOR this takes 7 bytes, and then each field's length and its head.
 fn three_fields() -> Schema {
@@ -140,142 +138,4 @@ test "a list of free items is limited to the budget" {
   free = CostModel { ..costs.cbor(), null: 0 }
   proposal = recordsize.propose(Schema.new([define("T", list(null()))]), free, 100)
   expect proposal.changes.map(change => change.to) == [100]
-}
-
-// The rest is a slow model. It works on a sample's own shapes, and builds a new schema from them.
-
-fn with_limit(schema: Schema, path: Str, max: Whole?) -> Schema {
-  schema.with_limit(path, max) else panic("the path is listed")
-}
-
-fn needed(needs: [Need], path: Str) -> Int? {
-  needs.filter(stated => stated.path == path).map(stated => stated.minimum).max()
-}
-
-fn minimum(needs: [Need], path: Str, shape: Shape) -> Int {
-  // A text has to be this long before it can be anything but "".
-  var least = 1
-  while shape is :text(rule, _) and not has_keys(:text(rule, least), 2) { least += 1 }
-  needed(needs, path) else min(least, samples.limit_of(shape) else least)
-}
-
-pub fn at_minimum(needs: [Need], shape: Shape, path: Str) -> Shape {
-  least = minimum(needs, path, shape)
-  var smallest = samples.with_limit(shape, least)
-  if smallest is :map(:text(rule, declared), item, count) {
-    var length = minimum(needs, "{path}[key]", :text(rule, declared))
-    while not has_keys(:text(rule, length), needed(needs, path) else 0) { length += 1 }
-    return :map(:text(rule, length), item, count)
-  }
-
-  smallest
-}
-
-fn has_keys(key: Shape, count: Int) -> Bool { keys.first_keys(key, count).size == count }
-
-// The most that a place can hold, if that's less than `wanted`.
-fn shortfall(shape: Shape, wanted: Int) -> Int? {
-  var most = min(samples.limit_of(shape) else wanted, wanted)
-  if shape is :map(key, _, _) { most = keys.first_keys(key, most).size }
-  if most < wanted { most } else { none }
-}
-
-pub fn expected_refusal(sample: Sample, model: CostModel, budget: Int, needs: [Need]) -> Refusal? {
-  places = sample.places().filter(place => samples.takes_limit(place.shape))
-  for stated in needs {
-    place =
-      places.first_where(place => place.path == stated.path) else return :unknown_path(stated.path)
-    if shortfall(place.shape, stated.minimum) is some(most) {
-      return :need_above_limit(stated.path, most)
-    }
-  }
-
-  var smallest = sample.rewritten((shape, path) => {
-    if path.ends_with("[key]") { shape } else { at_minimum(needs, shape, path) }
-  })
-
-  report = recordsize.analyze(smallest.schema(), model)
-  if report.causes.first() is some(cause) {
-    expect cause.reason is :recursion(_)
-    return :unlimited_recursion(cause)
-  }
-
-  if report.fits(budget) { none } else { :over_budget(report.size) }
-}
-
-// Most of these can be met, and some name a path twice. A few name no limit, or ask for too much.
-pub fn draw_needs(edit rng: random.Rng, sample: Sample) -> List<Need> {
-  var needs = List<Need>()
-  for place in sample.places() + sample.places() {
-    if rng.below(if samples.takes_limit(place.shape) { 6 } else { 200 }) > 0 { continue }
-
-    wanted = rng.below((samples.limit_of(place.shape) else 40) + 2)
-    most = if rng.below(8) == 0 { none } else { shortfall(place.shape, wanted) }
-    needs.push(need(place.path, most else wanted))
-  }
-
-  needs
-}
-
-// Each of a sample's alphabets has a letter of one byte. This takes that out of one of them.
-pub fn with_wide_letters(sample: Sample) -> Sample {
-  sample.rewritten((shape, _) => match shape {
-    :text(rule, limit) if rule.alphabet is :only("a€") => text(limit, rule.unit, :only("€é"))
-    else => shape
-  })
-}
-
-test "a proposal fits, keeps the needs and wastes nothing, or is rightly refused" (seed: u64) {
-  set_time_limit(120s)
-  var rng = random.new(seed)
-  for drawn in samples.draw(seed, 10) {
-    sample = if rng.below(2) == 0 { drawn } else { with_wide_letters(drawn) }
-    (schema, budget) = (sample.schema(), rng.below(1 << rng.below(14)))
-    model = if rng.below(2) == 0 { costs.json() } else { costs.message_pack() }
-    needs = draw_needs(edit rng, sample)
-    expected = expected_refusal(sample, model, budget, needs)
-    proposal = recordsize.propose(schema, model, budget, needs) catch refusal {
-      expect refusal == expected
-
-      // The model's size is the bound at the minimums, and isn't known to be any record's.
-      if expected is some(:over_budget(size)) {
-        expect "{refusal}" == "with every limit at its minimum, the bound is still {size} bytes"
-      }
-
-      continue
-    }
-
-    expect expected is none
-    expect recordsize.analyze(proposal.schema, model).fits(budget)
-    if recordsize.analyze(schema, model).fits(budget) { expect proposal.changes == [] }
-
-    for change in proposal.changes {
-      expect schema.limits().has(recordsize.Limit { path: change.path, max: change.from })
-      expect change.to < (change.from else Int.max_value())
-      expect sample.places().all(place => {
-        place.path != change.path
-          or not samples.takes_limit(place.shape)
-          or change.to >= minimum(needs, place.path, place.shape)
-      })
-
-      looser = with_limit(proposal.schema, change.path, change.to + 1)
-      expect not recordsize.analyze(looser, model).fits(budget)
-
-      undone = with_limit(proposal.schema, change.path, change.from)
-      expect recordsize.analyze(proposal.schema, model).size.plus(change.saving)
-        == recordsize.analyze(undone, model).size
-    }
-
-    // A designer who makes the changes by hand gets the same schema, with room for every need.
-    by_hand = sample.rewritten((shape, path) => {
-      change = proposal.changes.first_where(change => change.path == path) else return shape
-      samples.with_limit(shape, change.to)
-    })
-
-    expect by_hand.schema().limits() == proposal.schema.limits()
-    expect recordsize.analyze(by_hand.schema(), model) == recordsize.analyze(proposal.schema, model)
-    for place in by_hand.places().filter(place => samples.takes_limit(place.shape)) {
-      expect shortfall(place.shape, needed(needs, place.path) else 0) is none
-    }
-  }
 }

@@ -3,7 +3,7 @@ import ../costs
 import ../shapes {
   boolean, bytes, case, define, field, list, named, nesting, null, record, text, variant,
 }
-import ./builders { Search, model_of }
+import ./builders { RecordMaker, model_of }
 import ./encoders { Format, Value }
 import ./examples { report_in_json }
 import ./samples
@@ -122,7 +122,8 @@ test "each share is what the largest record spends on its path" (seed: u64) {
       report = recordsize.analyze(sample.schema(), model_of(format))
       if not report.fits(5000) { continue }
 
-      largest = Search { sample, goal: :largest(format), stand_in: 1, pads_keys: true }.record()
+      largest =
+        RecordMaker { sample, goal: :largest(format), stand_in: 1, pads_keys: true }.record()
       expect report.ranking == shares_of(largest, format)
     }
   }
